@@ -1,0 +1,15 @@
+# Notes
+
+## Open questions about the spec
+- **Where does an inserted operation go on lanes that its neighbor doesn't use?** The spec doesn't say. An insertion names a layer, and on each of its lanes it comes after what's in earlier layers, and before what's in that layer or later ones. It then sinks as far as it can, so it may end up in an earlier layer than the one named.
+- **What's a block?** Here it's any set of operations that nothing else has to run in the middle of. They needn't be connected or in neighboring layers.
+- **May a replacement use lanes that the block didn't?** Here it may. On such a lane it goes in at the block's last layer, or earlier if that's needed to stay ahead of something that depends on the block.
+
+## Rules that must always hold
+1. No layer uses a lane twice.
+2. Operations that share a lane never change order.
+3. Every operation sits in the earliest layer that its predecessors allow.
+4. Two sequences that differ only by swapping independent neighbors have equal layers.
+5. An edit never loses or alters an operation that I didn't ask it to, and an edit that's refused changes nothing.
+6. An id always means the same operation, and finds nothing once that's removed.
+7. What I extract for an operation is all that it depends on, and nothing else.
