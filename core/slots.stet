@@ -1,0 +1,84 @@
+// Stores values in numbered slots, which are reused. The other modules index their own lists by
+// slot, while users get an Id, which isn't reused.
+
+pub type Slot = Size
+
+// The serial number tells apart the values that have had the same slot.
+pub type Id { slot: Slot, serial: Size }
+Id is Equal
+
+type Entry<T: Owned> { serial: Size, value: T? }
+
+pub type Slots<T: Owned> {
+  entries: List<Entry<T>> = [],
+  vacant: List<Slot> = [],
+  next_serial: Size = 0,
+}
+  claim every slot in @vacant { slot < @entries.size and @entries[slot].value is none }
+  claim every j in 0..@vacant.size {
+    every i in 0..j { @vacant[i] != @vacant[j] }
+  }
+  claim every entry in @entries { entry.serial < @next_serial }
+
+pub fn Slots.new() -> Slots<T> {
+  claim every slot: Slot { not result.is_used(slot) }
+
+  Slots {}
+}
+
+pub fn Slots.size(self) -> Int { @entries.size - @vacant.size }
+
+// Returns none if the id's value has been removed.
+pub fn Slots.find(self, id: Id) -> Slot? {
+  entry = try @entries.get(id.slot)
+  if entry.serial == id.serial and entry.value is not none { id.slot } else { none }
+}
+
+pub fn Slots.id_at(self, slot: Slot) -> Id { Id { slot, serial: @entries[slot].serial } }
+
+pub fn Slots.value_at(self, slot: Slot) -> read T {
+  @entries[slot].value else panic("the slot is in use")
+}
+
+pub fn Slots.add(edit self, take value: T) -> Slot {
+  claim not (old self).is_used(result) and identical(@get(result), some(old value))
+  claim not (old self).has_issued(@id_at(result))
+  claim @size() == (old self).size() + 1
+  claim @only_changed(old self, result)
+
+  entry = Entry<T> { serial: @next_serial, value }
+  @next_serial += 1
+  if @vacant.pop() is some(slot) {
+    @entries[slot] = entry
+    return slot
+  }
+
+  @entries.push(entry)
+  @entries.size - 1
+}
+
+pub fn Slots.remove(edit self, slot: Slot) -> T {
+  claim identical(some(result), (old self).get(slot)) and not @is_used(slot)
+  claim @size() == (old self).size() - 1
+  claim @only_changed(old self, slot)
+
+  value = @entries[slot].value.take() else panic("the slot is in use")
+  @vacant.push(slot)
+  value
+}
+
+pub spec fn Slots.get(self, slot: Slot) -> T? {
+  if slot < @entries.size { @entries[slot].value } else { none }
+}
+
+pub spec fn Slots.is_used(self, slot: Slot) -> Bool { @get(slot) is not none }
+
+// Whether this id is too old to be given to another value.
+pub spec fn Slots.has_issued(self, id: Id) -> Bool { id.serial < @next_serial }
+
+pub spec fn Slots.only_changed(self, before: Slots<T>, slot: Slot) -> Bool {
+  @next_serial >= before.next_serial
+    and @entries.size >= before.entries.size
+    and (every other in before.entries.size..@entries.size { other == slot })
+    and every other, entry in before.entries { other == slot or identical(@entries[other], entry) }
+}
