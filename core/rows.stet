@@ -1,0 +1,168 @@
+// Keeps the order of the slots on each lane, and knows nothing about layers.
+//
+// The order is stored twice. A lane's row answers questions about positions, and a slot's links
+// give its neighbors without a search, which is what repacking spends its time on.
+import ./slots { Slot }
+
+pub data Link { previous: Slot?, next: Slot? }
+
+pub type Rows<Lane: Key + Copy + Owned> {
+  rows: Map<Lane, List<Slot>> = Map(),
+  links: List<Map<Lane, Link>> = [],
+}
+  claim every lane: Lane { is_linked(row_in(@rows, lane), @links, lane) }
+
+pub fn Rows.new() -> Rows<Lane> {
+  claim every lane: Lane { result.row(lane).is_empty() }
+
+  Rows {}
+}
+
+// Returns the lanes that some slot uses.
+pub fn Rows.lanes(self) -> List<Lane> { @rows.keys() }
+
+pub fn Rows.row(self, lane: Lane) -> [Slot] {
+  from self
+
+  if @rows.get(lane) is some(row) { row } else { [] }
+}
+
+pub fn Rows.link(self, slot: Slot, lane: Lane) -> Link? { link_in(@links, slot, lane) }
+
+pub fn Rows.uses(self, slot: Slot, lane: Lane) -> Bool { @link(slot, lane) is not none }
+
+// The slot has to have been put in a row.
+pub fn Rows.links_of(self, slot: Slot) -> read Map<Lane, Link> { @links[slot] }
+
+// Replaces the part `start..end` of a lane's row.
+pub fn Rows.splice(edit self, lane: Lane, start: Size, end: Size, take run: List<Slot>) {
+  spec spliced = (old self).row(lane)[..start] + old run + (old self).row(lane)[end..]
+
+  proved require start <= end <= @row(lane).size and has_no_repeats(spliced)
+  claim @row(lane) == spliced
+  claim every other: Lane { other == lane or @row(other) == (old self).row(other) }
+  claim every other: Lane {
+    every slot: Slot {
+      other == lane or @link(slot, other) == (old self).link(slot, other)
+    }
+  }
+
+  edit row = @rows.get_or_insert(lane, [])
+  splice_row(edit row, edit @links, lane, start, end, run)
+  if row.is_empty() { @rows.swap_remove(lane) }
+  prove is_linked(row_in(@rows, lane), @links, lane)
+  prove every other: Lane {
+    other == lane or row_in(@rows, other) == row_in(old @rows, other)
+  }
+
+  prove every other: Lane { is_linked(row_in(@rows, other), @links, other) } by {
+    if other != lane { prove is_linked(row_in(old @rows, other), old @links, other) }
+  }
+}
+
+fn splice_row<Lane: Key + Copy + Owned>(
+  edit row: List<Slot>,
+  edit links: List<Map<Lane, Link>>,
+  lane: Lane,
+  start: Size,
+  end: Size,
+  take run: List<Slot>,
+) {
+  proved require start <= end <= row.size and is_linked(row, links, lane)
+  proved require has_no_repeats(row[..start] + run + row[end..])
+  claim row == (old row)[..start] + old run + (old row)[end..] and is_linked(row, links, lane)
+  claim every other: Lane {
+    every slot: Slot {
+      other == lane or link_in(links, slot, other) == link_in(old links, slot, other)
+    }
+  }
+
+  run_end = start + run.size
+  unlink(edit links, lane, row[start..end])
+  row.replace_range(start, end, run)
+  prove every at in 0..start { row[at] == (old row)[at] }
+  prove every at in run_end..row.size { row[at] == (old row)[at - run_end + end] }
+  prove every at in 0..start - 1 { link_in(links, row[at], lane) == link_at(row, at) }
+  prove every at in run_end + 1..row.size { link_in(links, row[at], lane) == link_at(row, at) }
+  prove every at in end..old row.size { (old row)[at] == row[at - end + run_end] }
+  prove every slot: Slot { link_in(links, slot, lane) is none or row.has(slot) }
+
+  // The slots on either side of the run have a new neighbor too.
+  relink(edit links, lane, row, max(start - 1, 0), min(run_end + 1, row.size))
+}
+
+fn unlink<Lane: Key + Copy + Owned>(edit links: List<Map<Lane, Link>>, lane: Lane, gone: [Slot]) {
+  claim every other: Lane {
+    every slot: Slot {
+      link_in(links, slot, other)
+        == if other == lane and gone.has(slot) { none } else { link_in(old links, slot, other) }
+    }
+  }
+
+  for slot in gone { links[slot].swap_remove(lane) }
+}
+
+fn relink<Lane: Key + Copy + Owned>(
+  edit links: List<Map<Lane, Link>>,
+  lane: Lane,
+  row: [Slot],
+  start: Size,
+  end: Size,
+) {
+  proved require start <= end <= row.size and has_no_repeats(row)
+  claim every at in start..end { link_in(links, row[at], lane) == link_at(row, at) }
+  claim every other: Lane {
+    every slot: Slot {
+      (other == lane and any at in start..end { row[at] == slot })
+        or link_in(links, slot, other) == link_in(old links, slot, other)
+    }
+  }
+
+  for at in start..end { set_link(edit links, row[at], lane, link_at(row, at)) }
+}
+
+fn set_link<Lane: Key + Copy + Owned>(
+  edit links: List<Map<Lane, Link>>,
+  slot: Slot,
+  lane: Lane,
+  link: Link,
+) {
+  claim every other_lane: Lane {
+    every other: Slot {
+      link_in(links, other, other_lane)
+        == if other == slot and other_lane == lane {
+          link
+        } else {
+          link_in(old links, other, other_lane)
+        }
+    }
+  }
+
+  links.grow_to(slot + 1, Map())
+  links[slot][lane] = link
+}
+
+fn link_in<Lane: Key>(links: [Map<Lane, Link>], slot: Slot, lane: Lane) -> Link? {
+  (try links.get(slot)).get(lane)
+}
+
+fn link_at(row: [Slot], at: Size) -> Link {
+  Link { previous: row.get(at - 1), next: row.get(at + 1) }
+}
+
+spec fn row_in<Lane: Key>(rows: Map<Lane, List<Slot>>, lane: Lane) -> [Slot] {
+  rows.get(lane) else []
+}
+
+// Whether the links on a lane say the same as its row.
+spec fn is_linked<Lane: Key>(row: [Slot], links: [Map<Lane, Link>], lane: Lane) -> Bool {
+  has_no_repeats(row)
+    and (every at, slot in row { link_in(links, slot, lane) == link_at(row, at) })
+    and every slot: Slot { link_in(links, slot, lane) is none or row.has(slot) }
+}
+
+pub spec fn has_no_repeats(row: [Slot]) -> Bool {
+  every j in 0..row.size {
+    every i in 0..j { row[i] != row[j] }
+  }
+}

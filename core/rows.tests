@@ -1,0 +1,19 @@
+test "a splice relinks the run and its two neighbors" {
+  var rows = Rows<Text>.new()
+  rows.splice("a", 0, 0, [0, 1, 2, 3])
+  rows.splice("b", 0, 0, [2, 1])
+  rows.splice("a", 1, 3, [7])
+  expect rows.row("a") == [0, 7, 3]
+  expect rows.link(0, "a") == Link { previous: none, next: 7 }
+  expect rows.link(7, "a") == Link { previous: 0, next: 3 }
+  expect rows.link(3, "a") == Link { previous: 7, next: none }
+  expect not rows.uses(1, "a") and rows.link(1, "b") == Link { previous: 2, next: none }
+}
+
+test "a lane is forgotten when its last slot leaves" {
+  var rows = Rows<Text>.new()
+  rows.splice("a", 0, 0, [4])
+  expect rows.lanes() == ["a"]
+  rows.splice("a", 0, 1, [])
+  expect rows.lanes().is_empty() and rows.row("a").is_empty() and rows.links_of(4).is_empty()
+}
