@@ -1,0 +1,66 @@
+// Records which layer each slot is in, and which slots each layer has. It knows nothing about
+// lanes.
+import ./slots { Slot }
+
+pub type Layers { layer_by_slot: List<Size?> = [], members: List<Set<Slot>> = [] }
+  claim agree(@layer_by_slot, @members)
+  claim @members.is_empty() or not @members[@members.size - 1].is_empty()
+
+pub fn Layers.new() -> Layers {
+  claim every slot: Slot { result.layer_of(slot) is none }
+
+  Layers {}
+}
+
+// Returns the number of layers, up to the last one that isn't empty.
+pub fn Layers.depth(self) -> Size {
+  claim every slot: Slot {
+    if @layer_of(slot) is some(layer) { layer < result }
+  }
+
+  @members.size
+}
+
+pub fn Layers.layer_of(self, slot: Slot) -> Size? { try @layer_by_slot.get(slot) }
+
+pub fn Layers.members_of(self, layer: Int) -> List<Slot> {
+  claim every slot: Slot {
+    result.has(slot) == (@layer_of(slot) is some(own) and own == layer)
+  }
+
+  if @members.get(layer) is some(members) { members.keys() } else { [] }
+}
+
+// Moves a slot to a layer, or with none, takes it out of the one that it's in.
+pub fn Layers.set(edit self, slot: Slot, layer: Size?) {
+  claim @layer_of(slot) == layer
+  claim every other: Slot {
+    other == slot or @layer_of(other) == (old self).layer_of(other)
+  }
+
+  @layer_by_slot.grow_to(slot + 1, none)
+  if @layer_by_slot[slot] is some(left) { @members[left].swap_remove(slot) }
+  @layer_by_slot[slot] = layer
+  if layer is some(joined) {
+    @members.grow_to(joined + 1, Set())
+    @members[joined].add(slot)
+  }
+
+  while @members.last() is some(top) and top.is_empty() {
+    invariant agree(@layer_by_slot, @members)
+    decreases @members.size
+
+    @members.pop()
+  }
+}
+
+spec fn agree(layer_by_slot: [Size?], members: [Set<Slot>]) -> Bool {
+  (every slot, placed in layer_by_slot {
+    if placed is some(layer) { layer < members.size and members[layer].has(slot) }
+  })
+    and every layer, slots in members {
+      every slot: Slot {
+        if slots.has(slot) { slot < layer_by_slot.size and layer_by_slot[slot] == layer }
+      }
+    }
+}
