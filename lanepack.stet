@@ -1,3 +1,81 @@
 // A sequence of operations that each occupy some lanes, packed into the earliest possible layers.
+//
+// Operations on separate lanes can share a layer, and those that share a lane keep their order.
+// Layers are numbered from 0. A lane is any value that can be a Map's key, and needn't be declared.
 
 pub module
+
+import ./core/grid { Grid }
+import ./core/slots { Slot, Slots }
+
+// Refers to one operation, wherever it moves, until it's removed. Nothing ties an id to its
+// sequence, so use it only with the one that it came from, or with a later copy of that.
+pub type Id = slots.Id
+
+// The lanes are kept as they're given. One that's named twice is occupied once.
+pub data Op<T, Lane> { value: T, lanes: List<Lane> }
+
+// Why a call was refused. A call that's refused changes nothing.
+pub type Refusal = no_lanes
+
+Refusal is Shown {
+  fn text(self) -> LogLine {
+    match self {
+      :no_lanes => "an operation has to use at least one lane"
+    }
+  }
+}
+
+pub type Sequence<T: Owned, Lane: Key + Copy + Owned> { ops: Slots<Op<T, Lane>>, grid: Grid<Lane> }
+
+pub fn Sequence.new() -> Sequence<T, Lane> { Sequence { ops: Slots.new(), grid: Grid.new() } }
+
+// Packs a list of operations, as if each were appended in turn.
+pub fn Sequence.of(take ops: List<Op<T, Lane>>) -> Sequence<T, Lane> fails Refusal {
+  var sequence = Sequence<T, Lane>.new()
+  for op in take ops { _ = sequence.append(take op.value, op.lanes) }
+  sequence
+}
+
+// Returns the number of operations.
+pub fn Sequence.size(self) -> Int { @ops.size() }
+
+// Returns the number of layers. None of them is empty.
+pub fn Sequence.depth(self) -> Size { @grid.layers.depth() }
+
+pub fn Sequence.has(self, id: Id) -> Bool { @ops.find(id) is not none }
+
+pub fn Sequence.get(self, id: Id) -> read Op<T, Lane>? { @ops.value_at(try @ops.find(id)) }
+
+pub fn Sequence.layer_of(self, id: Id) -> Size? { @grid.layer(try @ops.find(id)) }
+
+// Returns a layer's operations, in no particular order. A layer that doesn't exist has none.
+pub fn Sequence.layer(self, layer: Int) -> List<Id> { @ids_at(@grid.layers.members_of(layer)) }
+
+// Returns every operation, layer by layer, so each comes after all that it depends on.
+pub fn Sequence.ids(self) -> List<Id> {
+  var ids = List<Id>()
+  for layer in 0..@depth() { ids.append(@layer(layer)) }
+  ids
+}
+
+// Returns a copy of every layer. Each is sorted by its operations' first lanes, so the result
+// doesn't depend on the order in which independent operations were added.
+pub fn Sequence.layers<T: Owned + Copy, Lane: Key + Copy + Owned + Ordered>(
+  self,
+) -> List<List<Op<T, Lane>>> {
+  List.filled_by(@depth(), layer => {
+    ops = @grid.layers.members_of(layer).map(slot => copy @ops.value_at(slot))
+    ops.sorted_by(op => op.lanes[0])
+  })
+}
+
+// Adds an operation after everything that shares a lane with it.
+pub fn Sequence.append(edit self, take value: T, lanes: [Lane]) -> Id fails Refusal {
+  if lanes.is_empty() { fail :no_lanes }
+  slot = @ops.add(Op { value, lanes: copy lanes })
+  @grid.append(slot, lanes)
+  @ops.id_at(slot)
+}
+
+fn Sequence.ids_at(self, slots: [Slot]) -> List<Id> { slots.map(slot => @ops.id_at(slot)) }

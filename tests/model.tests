@@ -1,0 +1,76 @@
+// Makes the same edits to a Sequence and to the plain version, and compares all that can be read.
+import lanepack { Id, Sequence }
+import random
+import ./plain { Item, Lane, Plain, share_a_lane }
+
+// A lane may come up more than once.
+type Lanes = one(Lane) | two(Lane, Lane) | three(Lane, Lane, Lane)
+
+type Edit = append(Lanes)
+
+// An operation's value is its position in `ids`, which keeps the ids of removed operations too.
+type Pair { real: Sequence<Int, Lane>, plain: Plain = Plain {}, ids: List<Id> = [] }
+
+fn Lanes.list(self) -> List<Lane> {
+  match self {
+    :one(a) => [a]
+    :two(a, b) => [a, b]
+    :three(a, b, c) => [a, b, c]
+  }
+}
+
+fn Pair.apply(edit self, step: Edit) {
+  match step {
+    :append(lanes) => {
+      item = Item { value: @ids.size, lanes: lanes.list() }
+      @ids.push(@real.append(item.value, item.lanes))
+      @plain.items.push(item)
+    }
+  }
+}
+
+fn Pair.values(self, ids: [Id]) -> List<Int> {
+  ids.map(id => @real.get(id)?.value else panic("an id that was just returned finds nothing"))
+}
+
+fn Pair.compare_layers(self) {
+  layers = @plain.layers()
+  expect @real.size() == @plain.items.size
+  expect @real.depth() == (layers.values().max() else -1) + 1
+  for value, id in @ids {
+    expect @real.get(id) == @plain.items.first_where(item => item.value == value)
+    expect @real.has(id) == layers.has(value) and @real.layer_of(id) == layers.get(value)
+  }
+
+  for layer in -1..=@real.depth() {
+    expected = layers.filter((_, own) => own == layer).keys()
+    expect @values(@real.layer(layer)).sorted() == expected.sorted()
+  }
+
+  in_order = @values(@real.ids())
+  expect in_order.sorted() == layers.keys().sorted()
+  expect in_order.map(value => layers[value]).is_sorted()
+}
+
+fn Pair.compare(self) { @compare_layers() }
+
+test "it agrees with the plain version after every edit" (edits: List<Edit>) {
+  var pair = Pair { real: Sequence.new() }
+  for step in edits {
+    pair.apply(step)
+    pair.compare()
+  }
+}
+
+test "swapping independent neighbors leaves the layers equal" (all_lanes: List<Lanes>, seed: u64) {
+  items = List.filled_by(all_lanes.size, value => Item { value, lanes: all_lanes[value].list() })
+  if items.size < 2 { return }
+
+  var swapped = copy items, rng = random.new(seed)
+  for _ in 0..10 * items.size {
+    at = rng.below(items.size - 1)
+    if not share_a_lane(swapped[at], swapped[at + 1]) { swapped.swap(at, at + 1) }
+  }
+
+  expect Sequence.of(swapped).layers() == Sequence.of(items).layers()
+}

@@ -1,0 +1,24 @@
+// A slow version of the package, written from the spec. It's one list of operations in order, and
+// works everything else out from that each time.
+import lanepack { Op }
+
+// With only a few lanes, operations often share one.
+pub type Lane = Int where 0 <= it < 5
+
+// Each operation's value is different, so the value can stand for the operation.
+pub type Item = Op<Int, Lane>
+
+pub data Plain { items: List<Item> = [] }
+
+pub fn share_a_lane(a: Item, b: Item) -> Bool { a.lanes.any(lane => b.lanes.has(lane)) }
+
+// Returns each value's layer.
+pub fn Plain.layers(self) -> Map<Int, Int> {
+  var layers = Map<Int, Int>()
+  for at, item in @items {
+    predecessors = @items[..at].filter(earlier => share_a_lane(earlier, item))
+    layers[item.value] = predecessors.map(earlier => layers[earlier.value] + 1).max() else 0
+  }
+
+  layers
+}
