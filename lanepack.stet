@@ -16,12 +16,13 @@ pub type Id = slots.Id
 pub data Op<T, Lane> { value: T, lanes: List<Lane> }
 
 // Why a call was refused. A call that's refused changes nothing.
-pub type Refusal = no_lanes
+pub type Refusal = no_lanes | unknown_id(Id)
 
 Refusal is Shown {
   fn text(self) -> LogLine {
     match self {
       :no_lanes => "an operation has to use at least one lane"
+      :unknown_id(_) => "the operation isn't in the sequence"
     }
   }
 }
@@ -70,6 +71,43 @@ pub fn Sequence.layers<T: Owned + Copy, Lane: Key + Copy + Owned + Ordered>(
   })
 }
 
+// Returns the operation that occupies a lane in a layer.
+pub fn Sequence.at(self, layer: Int, lane: Lane) -> Id? { @ops.id_at(try @grid.at(layer, lane)) }
+
+// Returns the lanes that some operation uses, in no particular order.
+pub fn Sequence.lanes(self) -> List<Lane> { @grid.rows.lanes() }
+
+// Returns the operations that use a lane, in order.
+pub fn Sequence.lane(self, lane: Lane) -> List<Id> { @ids_at(@grid.rows.row(lane)) }
+
+pub fn Sequence.lane_size(self, lane: Lane) -> Size { @grid.rows.row(lane).size }
+
+// Returns the operation at a position within a lane, counting from 0.
+pub fn Sequence.nth(self, lane: Lane, position: Int) -> Id? {
+  @ops.id_at(try @grid.rows.row(lane).get(position))
+}
+
+pub fn Sequence.first(self, lane: Lane) -> Id? { @nth(lane, 0) }
+
+pub fn Sequence.last(self, lane: Lane) -> Id? { @nth(lane, @lane_size(lane) - 1) }
+
+// Returns an operation's position within a lane, or none if it isn't on that lane.
+pub fn Sequence.position(self, id: Id, lane: Lane) -> Size? {
+  slot = try @ops.find(id)
+  if @grid.rows.uses(slot, lane) { @grid.count_before(@grid.layer(slot), lane) } else { none }
+}
+
+// Returns the lane's first operation that's in a later layer than this one, which needn't use the
+// lane. A removed id is refused, so that a walk can't mistake it for the end of the lane.
+pub fn Sequence.next(self, id: Id, lane: Lane) -> Id? fails Refusal {
+  @ops.id_at(try @grid.next(@slot_of(id), lane))
+}
+
+// Returns the lane's last operation that's in an earlier layer than this one.
+pub fn Sequence.previous(self, id: Id, lane: Lane) -> Id? fails Refusal {
+  @ops.id_at(try @grid.previous(@slot_of(id), lane))
+}
+
 // Adds an operation after everything that shares a lane with it.
 pub fn Sequence.append(edit self, take value: T, lanes: [Lane]) -> Id fails Refusal {
   if lanes.is_empty() { fail :no_lanes }
@@ -77,5 +115,7 @@ pub fn Sequence.append(edit self, take value: T, lanes: [Lane]) -> Id fails Refu
   @grid.append(slot, lanes)
   @ops.id_at(slot)
 }
+
+fn Sequence.slot_of(self, id: Id) -> Slot fails Refusal { @ops.find(id) else fail :unknown_id(id) }
 
 fn Sequence.ids_at(self, slots: [Slot]) -> List<Id> { slots.map(slot => @ops.id_at(slot)) }

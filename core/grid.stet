@@ -14,6 +14,27 @@ pub fn Grid.layer(self, slot: Slot) -> Size {
   @layers.layer_of(slot) else panic("a slot that's in use has a layer")
 }
 
+// Returns how many of a lane's slots are in earlier layers than this one.
+pub fn Grid.count_before(self, layer: Int, lane: Lane) -> Size {
+  @rows.row(lane).partition_point(slot => @layer(slot) < layer)
+}
+
+pub fn Grid.at(self, layer: Int, lane: Lane) -> Slot? {
+  slot = try @rows.row(lane).get(@count_before(layer, lane))
+  if @layer(slot) == layer { slot } else { none }
+}
+
+// Returns the lane's first slot that's in a later layer than this one, which needn't use the lane.
+pub fn Grid.next(self, slot: Slot, lane: Lane) -> Slot? {
+  if @rows.link(slot, lane) is some(link) { return link.next }
+  @rows.row(lane).get(@count_before(@layer(slot) + 1, lane))
+}
+
+pub fn Grid.previous(self, slot: Slot, lane: Lane) -> Slot? {
+  if @rows.link(slot, lane) is some(link) { return link.previous }
+  @rows.row(lane).get(@count_before(@layer(slot), lane) - 1)
+}
+
 // Puts a new slot at the end of each of its lanes. Nothing follows it, so nothing else moves.
 pub fn Grid.append(edit self, slot: Slot, lanes: [Lane]) {
   for lane in lanes {

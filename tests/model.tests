@@ -1,7 +1,7 @@
 // Makes the same edits to a Sequence and to the plain version, and compares all that can be read.
 import lanepack { Id, Sequence }
 import random
-import ./plain { Item, Lane, Plain, share_a_lane }
+import ./plain { Item, Lane, Plain, lane_count, share_a_lane }
 
 // A lane may come up more than once.
 type Lanes = one(Lane) | two(Lane, Lane) | three(Lane, Lane, Lane)
@@ -52,7 +52,37 @@ fn Pair.compare_layers(self) {
   expect in_order.map(value => layers[value]).is_sorted()
 }
 
-fn Pair.compare(self) { @compare_layers() }
+fn Pair.compare_lane(self, lane: Lane) {
+  layers = @plain.layers()
+  row = @plain.items.filter(item => item.lanes.has(lane)).map(item => item.value)
+  ids = row.map(value => @ids[value])
+  expect @real.lane(lane) == ids and @real.lane_size(lane) == ids.size
+  expect @real.lanes().count(used => used == lane) == Int(not row.is_empty())
+  expect @real.first(lane) == ids.first() and @real.last(lane) == ids.last()
+  for position in -1..=ids.size { expect @real.nth(lane, position) == ids.get(position) }
+  for layer in -1..=@real.depth() {
+    found = row.first_where(value => layers[value] == layer)
+    expect @real.at(layer, lane) == found.map(value => @ids[value])
+  }
+
+  for value, id in @ids {
+    expect @real.position(id, lane) == row.find(value)
+    if layers.get(value) is some(layer) {
+      next = row.first_where(other => layers[other] > layer)
+      previous = row.last_where(other => layers[other] < layer)
+      expect @real.next(id, lane) == next.map(other => @ids[other])
+      expect @real.previous(id, lane) == previous.map(other => @ids[other])
+    } else {
+      expect @real.next(id, lane) fails :unknown_id(_)
+      expect @real.previous(id, lane) fails :unknown_id(_)
+    }
+  }
+}
+
+fn Pair.compare(self) {
+  @compare_layers()
+  for lane in 0..lane_count { @compare_lane(lane) }
+}
 
 test "it agrees with the plain version after every edit" (edits: List<Edit>) {
   var pair = Pair { real: Sequence.new() }

@@ -3,7 +3,9 @@
 import lanepack { Op }
 
 // With only a few lanes, operations often share one.
-pub type Lane = Int where 0 <= it < 5
+pub const lane_count = 5
+
+pub type Lane = Int where 0 <= it < lane_count
 
 // Each operation's value is different, so the value can stand for the operation.
 pub type Item = Op<Int, Lane>
