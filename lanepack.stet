@@ -5,7 +5,7 @@
 
 pub module
 
-import ./core/grid { Grid }
+import ./core/grid { Arrival, Grid }
 import ./core/slots { Slot, Slots }
 
 // Refers to one operation, wherever it moves, until it's removed. Nothing ties an id to its
@@ -114,6 +114,44 @@ pub fn Sequence.append(edit self, take value: T, lanes: [Lane]) -> Id fails Refu
   slot = @ops.add(Op { value, lanes: copy lanes })
   @grid.append(slot, lanes)
   @ops.id_at(slot)
+}
+
+// Adds an operation after what's in earlier layers than this one, and before the rest, as far as
+// they share lanes with it. It then sinks as far as it can, and pushes back what has to follow it.
+pub fn Sequence.insert(edit self, layer: Size, take value: T, lanes: [Lane]) -> Id fails Refusal {
+  @insert_all(layer, [Op { value, lanes: copy lanes }])[0]
+}
+
+// Inserts an operation at another's layer, so it comes just before it on any lane that they share.
+pub fn Sequence.insert_before(edit self, id: Id, take value: T, lanes: [Lane]) -> Id fails Refusal {
+  @insert(@grid.layer(@slot_of(id)), value, lanes)
+}
+
+// Inserts an operation at the layer after another's.
+pub fn Sequence.insert_after(edit self, id: Id, take value: T, lanes: [Lane]) -> Id fails Refusal {
+  @insert(@grid.layer(@slot_of(id)) + 1, value, lanes)
+}
+
+// Inserts several operations at one place, in order, and returns their ids in that order.
+pub fn Sequence.insert_all(edit self, layer: Size, take ops: List<Op<T, Lane>>) -> List<Id>
+    fails Refusal {
+  if ops.any(op => op.lanes.is_empty()) { fail :no_lanes }
+  arrivals = store(edit @ops, ops)
+  @grid.insert(layer, arrivals)
+  arrivals.map(arrival => @ops.id_at(arrival.slot))
+}
+
+fn store<T: Owned, Lane: Copy + Owned>(
+  edit slots: Slots<Op<T, Lane>>,
+  take ops: List<Op<T, Lane>>,
+) -> List<Arrival<Lane>> {
+  var arrivals = List<Arrival<Lane>>()
+  for op in take ops {
+    lanes = copy op.lanes
+    arrivals.push(Arrival { slot: slots.add(op), lanes })
+  }
+
+  arrivals
 }
 
 fn Sequence.slot_of(self, id: Id) -> Slot fails Refusal { @ops.find(id) else fail :unknown_id(id) }

@@ -8,6 +8,9 @@ pub type Grid<Lane: Key + Copy + Owned> {
   pub readonly layers: Layers,
 }
 
+// A slot that's to be added, and the lanes that it uses.
+pub data Arrival<Lane> { slot: Slot, lanes: List<Lane> }
+
 pub fn Grid.new() -> Grid<Lane> { Grid { rows: Rows.new(), layers: Layers.new() } }
 
 pub fn Grid.layer(self, slot: Slot) -> Size {
@@ -44,6 +47,57 @@ pub fn Grid.append(edit self, slot: Slot, lanes: [Lane]) {
 
   @layers.set(slot, @earliest_layer(slot))
 }
+
+// Adds slots, in order, after what's in earlier layers than this one and before the rest.
+pub fn Grid.insert(edit self, layer: Size, arrivals: [Arrival<Lane>]) {
+  var disturbed = List<Slot>()
+  for lane, run in runs_by_lane(arrivals) {
+    at = @count_before(layer, lane)
+    if @rows.row(lane).get(at) is some(follower) { disturbed.push(follower) }
+    @rows.splice(lane, at, at, run)
+  }
+
+  for arrival in arrivals { @layers.set(arrival.slot, @earliest_layer(arrival.slot)) }
+  @repack(disturbed)
+}
+
+fn runs_by_lane<Lane: Key + Copy + Owned>(arrivals: [Arrival<Lane>]) -> Map<Lane, List<Slot>> {
+  var runs = Map<Lane, List<Slot>>()
+  for arrival in arrivals {
+    for lane in arrival.lanes {
+      edit run = runs.get_or_insert(lane, [])
+      if run.last() != arrival.slot { run.push(arrival.slot) }
+    }
+  }
+
+  runs
+}
+
+// Moves each slot whose predecessors have changed to its earliest layer, and follows the changes
+// for as far as they spread.
+//
+// Slots are visited in the order of the layers that they had. So a slot's predecessors have all
+// settled when its turn comes, and it moves at most once.
+fn Grid.repack(edit self, disturbed: [Slot]) {
+  var pending = Heap<Turn>(), latest: Slot? = none
+  for slot in disturbed { pending.push(Turn { layer: @layer(slot), slot }, is_sooner) }
+  while pending.pop(is_sooner) is some(turn) {
+    // A slot is queued once for each predecessor that moves, and those turns come out together.
+    if latest == turn.slot { continue }
+    latest = turn.slot
+
+    earliest = @earliest_layer(turn.slot)
+    if earliest == @layer(turn.slot) { continue }
+    @layers.set(turn.slot, earliest)
+    for _, link in @rows.links_of(turn.slot) {
+      if link.next is some(slot) { pending.push(Turn { layer: @layer(slot), slot }, is_sooner) }
+    }
+  }
+}
+
+data Turn { layer: Size, slot: Slot }
+
+fn is_sooner(a: Turn, b: Turn) -> Bool { (a.layer, a.slot) < (b.layer, b.slot) }
 
 fn Grid.earliest_layer(self, slot: Slot) -> Size {
   var earliest: Size = 0

@@ -6,7 +6,15 @@ import ./plain { Item, Lane, Plain, lane_count, share_a_lane }
 // A lane may come up more than once.
 type Lanes = one(Lane) | two(Lane, Lane) | three(Lane, Lane, Lane)
 
-type Edit = append(Lanes)
+// Chooses one of the things that there are by then, such as a layer or an operation.
+type Pick = u8
+
+type Edit =
+  | append(Lanes)
+  | insert(Pick, Lanes)
+  | insert_before(Pick, Lanes)
+  | insert_after(Pick, Lanes)
+  | insert_all(Pick, List<Lanes>)
 
 // An operation's value is its position in `ids`, which keeps the ids of removed operations too.
 type Pair { real: Sequence<Int, Lane>, plain: Plain = Plain {}, ids: List<Id> = [] }
@@ -22,11 +30,42 @@ fn Lanes.list(self) -> List<Lane> {
 fn Pair.apply(edit self, step: Edit) {
   match step {
     :append(lanes) => {
-      item = Item { value: @ids.size, lanes: lanes.list() }
+      item = @new_items([lanes])[0]
       @ids.push(@real.append(item.value, item.lanes))
       @plain.items.push(item)
     }
+    :insert(pick, lanes) => {
+      (layer, item) = (@picked_layer(pick), @new_items([lanes])[0])
+      @ids.push(@real.insert(layer, item.value, item.lanes))
+      @plain.insert(layer, [item])
+    }
+    :insert_before(pick, lanes) => if @picked_value(pick) is some(anchor) {
+      item = @new_items([lanes])[0]
+      @ids.push(@real.insert_before(@ids[anchor], item.value, item.lanes))
+      @plain.insert(@plain.layers()[anchor], [item])
+    }
+    :insert_after(pick, lanes) => if @picked_value(pick) is some(anchor) {
+      item = @new_items([lanes])[0]
+      @ids.push(@real.insert_after(@ids[anchor], item.value, item.lanes))
+      @plain.insert(@plain.layers()[anchor] + 1, [item])
+    }
+    :insert_all(pick, all_lanes) => {
+      (layer, items) = (@picked_layer(pick), @new_items(all_lanes.first_items(4)))
+      @ids.append(@real.insert_all(layer, items))
+      @plain.insert(layer, items)
+    }
   }
+}
+
+fn Pair.new_items(self, all_lanes: [Lanes]) -> List<Item> {
+  List.filled_by(all_lanes.size, at => Item { value: @ids.size + at, lanes: all_lanes[at].list() })
+}
+
+// This may be past the last layer.
+fn Pair.picked_layer(self, pick: Pick) -> Size { Int(pick) % (@real.depth() + 2) }
+
+fn Pair.picked_value(self, pick: Pick) -> Int? {
+  if @plain.items.is_empty() { none } else { @plain.items[Int(pick) % @plain.items.size].value }
 }
 
 fn Pair.values(self, ids: [Id]) -> List<Int> {

@@ -24,3 +24,10 @@ pub fn Plain.layers(self) -> Map<Int, Int> {
 
   layers
 }
+
+pub fn Plain.insert(edit self, layer: Int, new: [Item]) {
+  layers = @layers()
+  @items = @items.filter(item => layers[item.value] < layer)
+    + new
+    + @items.filter(item => layers[item.value] >= layer)
+}
