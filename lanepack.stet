@@ -141,6 +141,37 @@ pub fn Sequence.insert_all(edit self, layer: Size, take ops: List<Op<T, Lane>>) 
   arrivals.map(arrival => @ops.id_at(arrival.slot))
 }
 
+// Removes an operation and closes up the gap. Returns none if it had already been removed.
+pub fn Sequence.remove(edit self, id: Id) -> ignorable Op<T, Lane>? {
+  slot = try @ops.find(id)
+  @grid.remove(Set.of([slot]))
+  @ops.remove(slot)
+}
+
+// Removes several operations, and then closes up the gaps once.
+pub fn Sequence.remove_all(edit self, ids: [Id]) fails Refusal { @remove_slots(@slots_of(ids)) }
+
+// Removes the operations for which `keep` returns false, and then closes up the gaps once. It asks
+// about them layer by layer, and if it fails, nothing is removed.
+pub fn Sequence.retain<T: Owned, Lane: Key + Copy + Owned, E>(
+  edit self,
+  keep: fn(Id, Op<T, Lane>) -> Bool fails E,
+) fails E {
+  var gone = Set<Slot>()
+  for layer in 0..@depth() {
+    for slot in @grid.layers.members_of(layer) {
+      if not keep(@ops.id_at(slot), @ops.value_at(slot)) { gone.add(slot) }
+    }
+  }
+
+  @remove_slots(gone)
+}
+
+fn Sequence.remove_slots(edit self, gone: Set<Slot>) {
+  @grid.remove(gone)
+  for slot in gone { _ = @ops.remove(slot) }
+}
+
 fn store<T: Owned, Lane: Copy + Owned>(
   edit slots: Slots<Op<T, Lane>>,
   take ops: List<Op<T, Lane>>,
@@ -155,5 +186,11 @@ fn store<T: Owned, Lane: Copy + Owned>(
 }
 
 fn Sequence.slot_of(self, id: Id) -> Slot fails Refusal { @ops.find(id) else fail :unknown_id(id) }
+
+fn Sequence.slots_of(self, ids: [Id]) -> Set<Slot> fails Refusal {
+  var found = Set<Slot>()
+  for id in ids { found.add(@slot_of(id)) }
+  found
+}
 
 fn Sequence.ids_at(self, slots: [Slot]) -> List<Id> { slots.map(slot => @ops.id_at(slot)) }

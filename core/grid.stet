@@ -73,6 +73,52 @@ fn runs_by_lane<Lane: Key + Copy + Owned>(arrivals: [Arrival<Lane>]) -> Map<Lane
   runs
 }
 
+pub fn Grid.remove(edit self, gone: Set<Slot>) {
+  disturbed = @followers_of(gone)
+  @take_out(gone)
+  @repack(disturbed)
+}
+
+// Returns the slots outside a set that directly follow one of its members.
+fn Grid.followers_of(self, members: Set<Slot>) -> List<Slot> {
+  var followers = List<Slot>()
+  for slot in members {
+    for _, link in @rows.links_of(slot) {
+      if link.next is some(next) and not members.has(next) { followers.push(next) }
+    }
+  }
+
+  followers
+}
+
+// Takes slots out of their rows and layers, and leaves the gaps open. Each row is spliced once,
+// however many of its slots go.
+fn Grid.take_out(edit self, gone: Set<Slot>) {
+  for lane, span in @spans_by_lane(gone) {
+    (start, end) = (@count_before(span.first, lane), @count_before(span.last + 1, lane))
+    kept = @rows.row(lane)[start..end].filter(slot => not gone.has(slot))
+    @rows.splice(lane, start, end, kept)
+  }
+
+  for slot in gone { @layers.set(slot, none) }
+}
+
+// The first and last layers in which some slots use a lane.
+data Span { first: Size, last: Size }
+
+fn Grid.spans_by_lane(self, members: Set<Slot>) -> Map<Lane, Span> {
+  var spans = Map<Lane, Span>()
+  for slot in members {
+    layer = @layer(slot)
+    for lane, _ in @rows.links_of(slot) {
+      edit span = spans.get_or_insert(lane, Span { first: layer, last: layer })
+      span = Span { first: min(span.first, layer), last: max(span.last, layer) }
+    }
+  }
+
+  spans
+}
+
 // Moves each slot whose predecessors have changed to its earliest layer, and follows the changes
 // for as far as they spread.
 //

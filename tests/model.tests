@@ -15,6 +15,9 @@ type Edit =
   | insert_before(Pick, Lanes)
   | insert_after(Pick, Lanes)
   | insert_all(Pick, List<Lanes>)
+  | remove(Pick)
+  | remove_all(List<Pick>)
+  | retain_unless_on(Lane)
 
 // An operation's value is its position in `ids`, which keeps the ids of removed operations too.
 type Pair { real: Sequence<Int, Lane>, plain: Plain = Plain {}, ids: List<Id> = [] }
@@ -54,6 +57,23 @@ fn Pair.apply(edit self, step: Edit) {
       @ids.append(@real.insert_all(layer, items))
       @plain.insert(layer, items)
     }
+    :remove(pick) => if @picked_value(pick) is some(value) {
+      expect @real.remove(@ids[value]) == @plain.items.first_where(item => item.value == value)
+      @plain.remove([value])
+    }
+    :remove_all(picks) => {
+      values = @picked_values(picks)
+      @real.remove_all(values.map(value => @ids[value]))
+      @plain.remove(values)
+    }
+    :retain_unless_on(lane) => {
+      @real.retain((id, op) => {
+        expect id == @ids[op.value]
+        op.lanes[0] != lane
+      })
+
+      @plain.items.retain(item => item.lanes[0] != lane)
+    }
   }
 }
 
@@ -66,6 +86,10 @@ fn Pair.picked_layer(self, pick: Pick) -> Size { Int(pick) % (@real.depth() + 2)
 
 fn Pair.picked_value(self, pick: Pick) -> Int? {
   if @plain.items.is_empty() { none } else { @plain.items[Int(pick) % @plain.items.size].value }
+}
+
+fn Pair.picked_values(self, picks: [Pick]) -> List<Int> {
+  picks.first_items(4).filter_map(pick => @picked_value(pick))
 }
 
 fn Pair.values(self, ids: [Id]) -> List<Int> {
@@ -123,8 +147,9 @@ fn Pair.compare(self) {
   for lane in 0..lane_count { @compare_lane(lane) }
 }
 
-test "it agrees with the plain version after every edit" (edits: List<Edit>) {
+test "it agrees with the plain version after every edit" (start: List<Lanes>, edits: List<Edit>) {
   var pair = Pair { real: Sequence.new() }
+  for lanes in start { pair.apply(:append(lanes)) }
   for step in edits {
     pair.apply(step)
     pair.compare()

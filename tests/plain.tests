@@ -31,3 +31,5 @@ pub fn Plain.insert(edit self, layer: Int, new: [Item]) {
     + new
     + @items.filter(item => layers[item.value] >= layer)
 }
+
+pub fn Plain.remove(edit self, values: [Int]) { @items.retain(item => not values.has(item.value)) }
