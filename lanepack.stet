@@ -6,6 +6,7 @@
 pub module
 
 import ./core/grid { Arrival, Grid }
+import ./core/reach { Direction }
 import ./core/slots { Slot, Slots }
 
 // Refers to one operation, wherever it moves, until it's removed. Nothing ties an id to its
@@ -106,6 +107,33 @@ pub fn Sequence.next(self, id: Id, lane: Lane) -> Id? fails Refusal {
 // Returns the lane's last operation that's in an earlier layer than this one.
 pub fn Sequence.previous(self, id: Id, lane: Lane) -> Id? fails Refusal {
   @ops.id_at(try @grid.previous(@slot_of(id), lane))
+}
+
+// Returns all that an operation depends on, directly or not, layer by layer.
+pub fn Sequence.dependencies(self, id: Id) -> List<Id> fails Refusal {
+  @ids_at(@reached_from(@slot_of(id), :backward))
+}
+
+// Returns all that depends on an operation, directly or not, layer by layer.
+pub fn Sequence.dependents(self, id: Id) -> List<Id> fails Refusal {
+  @ids_at(@reached_from(@slot_of(id), :forward))
+}
+
+// Copies an operation and all that it depends on into a new sequence, where each has the layer that
+// it has here, and a new id.
+pub fn Sequence.extract<T: Owned + Copy, Lane: Key + Copy + Owned>(
+  self,
+  id: Id,
+) -> Sequence<T, Lane> fails Refusal {
+  ids = @dependencies(id) + [id]
+  Sequence.of(ids.map(each => copy @ops.value_at(@slot_of(each))))
+}
+
+fn Sequence.reached_from(self, slot: Slot, direction: Direction) -> List<Slot> {
+  var found = reach.reach(@grid, Set.of([slot]), direction, @depth()).keys()
+  found.retain(other => other != slot)
+  found.sort_by_int(other => @grid.layer(other))
+  found
 }
 
 // Adds an operation after everything that shares a lane with it.

@@ -142,18 +142,37 @@ fn Pair.compare_lane(self, lane: Lane) {
   }
 }
 
+fn Pair.compare_reach(self, value: Int) {
+  (id, layers) = (@ids[value], @plain.layers())
+  (earlier, later) = (@values(@real.dependencies(id)), @values(@real.dependents(id)))
+  expect earlier.sorted() == @plain.dependencies([value]).sorted()
+  expect later.sorted() == @plain.dependents([value]).sorted()
+  expect (earlier + [value] + later).map(each => layers[each]).is_sorted()
+
+  extracted = @real.extract(id)
+  expect extracted.size() == earlier.size + 1
+  expect extracted.layers() == @real.layers()[..=layers[value]]
+    .map(ops => { ops.filter(op => op.value == value or earlier.has(op.value)) })
+}
+
 fn Pair.compare(self) {
   @compare_layers()
   for lane in 0..lane_count { @compare_lane(lane) }
 }
 
-test "it agrees with the plain version after every edit" (start: List<Lanes>, edits: List<Edit>) {
+// The plain version is slow, and a fault shows in a short run as well as in a long one.
+type Start = List<Lanes> where it.size <= 16
+type Edits = List<Edit> where it.size <= 24
+
+test "it agrees with the plain version after every edit" (start: Start, edits: Edits) {
   var pair = Pair { real: Sequence.new() }
   for lanes in start { pair.apply(:append(lanes)) }
   for step in edits {
     pair.apply(step)
     pair.compare()
   }
+
+  for item in pair.plain.items { pair.compare_reach(item.value) }
 }
 
 test "swapping independent neighbors leaves the layers equal" (all_lanes: List<Lanes>, seed: u64) {

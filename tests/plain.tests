@@ -33,3 +33,19 @@ pub fn Plain.insert(edit self, layer: Int, new: [Item]) {
 }
 
 pub fn Plain.remove(edit self, values: [Int]) { @items.retain(item => not values.has(item.value)) }
+
+// Returns the values that come after one of these and share a lane with it, or with one that does.
+pub fn Plain.dependents(self, values: [Int]) -> List<Int> { reached(@items, values) }
+
+pub fn Plain.dependencies(self, values: [Int]) -> List<Int> { reached(@items.reversed(), values) }
+
+fn reached(items: [Item], values: [Int]) -> List<Int> {
+  var sources = List<Item>(), found = List<Int>()
+  for item in items {
+    is_reached = sources.any(source => share_a_lane(source, item))
+    if is_reached { found.push(item.value) }
+    if is_reached or values.has(item.value) { sources.push(item) }
+  }
+
+  found
+}

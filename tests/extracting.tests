@@ -1,0 +1,29 @@
+import ./helpers { id_of, packed, shown }
+
+fn extracted(words: Str, word: Str) -> Text {
+  sequence = packed(words)
+  shown(sequence.extract(id_of(sequence, word)))
+}
+
+expect extracted("a b", "a") == "a"
+expect extracted("a1 c1 d1 ab bc a2 b2", "bc") == "a1 c1 | ab | bc"
+
+// The lane c is used, but only up to the point where it leads here.
+expect extracted("c1 bc c2 b1 b2 ab", "ab") == "c1 | bc | b1 | b2 | ab"
+
+test "an operation that's reached in two ways is listed once" {
+  sequence = packed("ab a1 b1 ba")
+  (top, bottom) = (id_of(sequence, "ab"), id_of(sequence, "ba"))
+  expect sequence.dependencies(bottom).size == 3 and sequence.dependencies(bottom)[0] == top
+  expect sequence.dependents(top).size == 3 and sequence.dependents(top)[2] == bottom
+  expect sequence.dependencies(top).is_empty() and sequence.dependents(bottom).is_empty()
+}
+
+test "a removed operation isn't taken for one that depends on nothing" {
+  var sequence = packed("a")
+  id = id_of(sequence, "a")
+  sequence.remove(id)
+  expect sequence.dependencies(id) fails :unknown_id(_)
+  expect sequence.dependents(id) fails :unknown_id(_)
+  expect sequence.extract(id) fails :unknown_id(_)
+}
