@@ -5,7 +5,7 @@
 
 pub module
 
-import ./core/grid { Arrival, Grid }
+import ./core/grid { Arrival, Cut, Grid }
 import ./core/reach { Direction }
 import ./core/slots { Slot, Slots }
 
@@ -17,13 +17,19 @@ pub type Id = slots.Id
 pub data Op<T, Lane> { value: T, lanes: List<Lane> }
 
 // Why a call was refused. A call that's refused changes nothing.
-pub type Refusal = no_lanes | unknown_id(Id)
+pub type Refusal =
+  | no_lanes
+  | unknown_id(Id)
+  | empty_block
+  | interrupted_by(Id)  // This operation is outside a block, but has to run in the middle of it.
 
 Refusal is Shown {
   fn text(self) -> LogLine {
     match self {
       :no_lanes => "an operation has to use at least one lane"
       :unknown_id(_) => "the operation isn't in the sequence"
+      :empty_block => "an empty block doesn't say where its replacement goes"
+      :interrupted_by(_) => "an operation outside the block has to run in the middle of it"
     }
   }
 }
@@ -164,20 +170,20 @@ pub fn Sequence.insert_after(edit self, id: Id, take value: T, lanes: [Lane]) ->
 pub fn Sequence.insert_all(edit self, layer: Size, take ops: List<Op<T, Lane>>) -> List<Id>
     fails Refusal {
   if ops.any(op => op.lanes.is_empty()) { fail :no_lanes }
-  arrivals = store(edit @ops, ops)
-  @grid.insert(layer, arrivals)
-  arrivals.map(arrival => @ops.id_at(arrival.slot))
+  @change(Set(), Cut { layer }, ops)
 }
 
 // Removes an operation and closes up the gap. Returns none if it had already been removed.
 pub fn Sequence.remove(edit self, id: Id) -> ignorable Op<T, Lane>? {
   slot = try @ops.find(id)
-  @grid.remove(Set.of([slot]))
+  @grid.change(Set.of([slot]), Cut {}, [])
   @ops.remove(slot)
 }
 
 // Removes several operations, and then closes up the gaps once.
-pub fn Sequence.remove_all(edit self, ids: [Id]) fails Refusal { @remove_slots(@slots_of(ids)) }
+pub fn Sequence.remove_all(edit self, ids: [Id]) fails Refusal {
+  _ = @change(@slots_of(ids), Cut {}, [])
+}
 
 // Removes the operations for which `keep` returns false, and then closes up the gaps once. It asks
 // about them layer by layer, and if it fails, nothing is removed.
@@ -192,12 +198,31 @@ pub fn Sequence.retain<T: Owned, Lane: Key + Copy + Owned, E>(
     }
   }
 
-  @remove_slots(gone)
+  _ = @change(gone, Cut {}, [])
 }
 
-fn Sequence.remove_slots(edit self, gone: Set<Slot>) {
-  @grid.remove(gone)
+// Replaces a block of operations with others, and returns their ids in order. A block is any set of
+// operations that nothing else has to run in the middle of.
+//
+// On each of the block's lanes, the new operations take its place. On any other lane, they go in at
+// the block's last layer, or earlier if that keeps them ahead of what depends on the block.
+pub fn Sequence.replace(edit self, block: [Id], take ops: List<Op<T, Lane>>) -> List<Id>
+    fails Refusal {
+  if block.is_empty() { fail :empty_block }
+  if ops.any(op => op.lanes.is_empty()) { fail :no_lanes }
+  gone = @slots_of(block)
+  cut = reach.cut_for(@grid, gone) catch intruder {
+    fail :interrupted_by(@ops.id_at(intruder.slot))
+  }
+
+  @change(gone, cut, ops)
+}
+
+fn Sequence.change(edit self, gone: Set<Slot>, cut: Cut, take ops: List<Op<T, Lane>>) -> List<Id> {
+  arrivals = store(edit @ops, ops)
+  @grid.change(gone, cut, arrivals)
   for slot in gone { _ = @ops.remove(slot) }
+  arrivals.map(arrival => @ops.id_at(arrival.slot))
 }
 
 fn store<T: Owned, Lane: Copy + Owned>(

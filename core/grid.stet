@@ -11,6 +11,10 @@ pub type Grid<Lane: Key + Copy + Owned> {
 // A slot that's to be added, and the lanes that it uses.
 pub data Arrival<Lane> { slot: Slot, lanes: List<Lane> }
 
+// A place to add slots. What's in earlier layers comes before it, unless that's held back. Whatever
+// follows a slot that's held back has to be after the cut too, or the order could have a cycle.
+pub data Cut { layer: Size = 0, held_back: Set<Slot> = Set() }
+
 pub fn Grid.new() -> Grid<Lane> { Grid { rows: Rows.new(), layers: Layers.new() } }
 
 pub fn Grid.layer(self, slot: Slot) -> Size {
@@ -48,17 +52,29 @@ pub fn Grid.append(edit self, slot: Slot, lanes: [Lane]) {
   @layers.set(slot, @earliest_layer(slot))
 }
 
-// Adds slots, in order, after what's in earlier layers than this one and before the rest.
-pub fn Grid.insert(edit self, layer: Size, arrivals: [Arrival<Lane>]) {
-  var disturbed = List<Slot>()
+// Takes out the slots that are gone, adds the arrivals at a cut, in order, and then repacks.
+pub fn Grid.change(edit self, gone: Set<Slot>, cut: Cut, arrivals: [Arrival<Lane>]) {
+  var disturbed = @followers_of(gone)
+  @take_out(gone)
+  disturbed.append(@put_in(cut, arrivals))
+  @repack(disturbed)
+}
+
+// Adds slots to their rows and layers. Returns those that follow them, which haven't made room yet.
+fn Grid.put_in(edit self, cut: Cut, arrivals: [Arrival<Lane>]) -> List<Slot> {
+  var followers = List<Slot>()
   for lane, run in runs_by_lane(arrivals) {
-    at = @count_before(layer, lane)
-    if @rows.row(lane).get(at) is some(follower) { disturbed.push(follower) }
+    at = @rows.row(lane).partition_point(slot => @is_before(slot, cut))
+    if @rows.row(lane).get(at) is some(follower) { followers.push(follower) }
     @rows.splice(lane, at, at, run)
   }
 
   for arrival in arrivals { @layers.set(arrival.slot, @earliest_layer(arrival.slot)) }
-  @repack(disturbed)
+  followers
+}
+
+fn Grid.is_before(self, slot: Slot, cut: Cut) -> Bool {
+  @layer(slot) < cut.layer and not cut.held_back.has(slot)
 }
 
 fn runs_by_lane<Lane: Key + Copy + Owned>(arrivals: [Arrival<Lane>]) -> Map<Lane, List<Slot>> {
@@ -71,12 +87,6 @@ fn runs_by_lane<Lane: Key + Copy + Owned>(arrivals: [Arrival<Lane>]) -> Map<Lane
   }
 
   runs
-}
-
-pub fn Grid.remove(edit self, gone: Set<Slot>) {
-  disturbed = @followers_of(gone)
-  @take_out(gone)
-  @repack(disturbed)
 }
 
 // Returns the slots outside a set that directly follow one of its members.

@@ -18,6 +18,7 @@ type Edit =
   | remove(Pick)
   | remove_all(List<Pick>)
   | retain_unless_on(Lane)
+  | replace(List<Pick>, List<Lanes>)
 
 // An operation's value is its position in `ids`, which keeps the ids of removed operations too.
 type Pair { real: Sequence<Int, Lane>, plain: Plain = Plain {}, ids: List<Id> = [] }
@@ -74,7 +75,27 @@ fn Pair.apply(edit self, step: Edit) {
 
       @plain.items.retain(item => item.lanes[0] != lane)
     }
+    :replace(picks, all_lanes) => {
+      @replace(@picked_values(picks), @new_items(all_lanes.first_items(4)))
+    }
   }
+}
+
+fn Pair.replace(edit self, block: [Int], items: [Item]) {
+  (ids, intruders) = (block.map(value => @ids[value]), @plain.intruders(block))
+  added = @real.replace(ids, items) catch refusal {
+    if refusal is :interrupted_by(id) {
+      expect intruders.has(@values([id])[0])
+    } else {
+      expect refusal is :empty_block and block.is_empty()
+    }
+
+    return
+  }
+
+  expect intruders.is_empty()
+  @ids.append(added)
+  @plain.replace(block, items)
 }
 
 fn Pair.new_items(self, all_lanes: [Lanes]) -> List<Item> {
@@ -160,6 +181,13 @@ fn Pair.compare(self) {
   for lane in 0..lane_count { @compare_lane(lane) }
 }
 
+// This doesn't rely on the plain version, which could share a mistake about where an edit goes.
+fn keeps_order(before: Sequence<Int, Lane>, after: Sequence<Int, Lane>) -> Bool {
+  before.lanes().all(lane => {
+    before.lane(lane).filter(id => after.has(id)) == after.lane(lane).filter(id => before.has(id))
+  })
+}
+
 // The plain version is slow, and a fault shows in a short run as well as in a long one.
 type Start = List<Lanes> where it.size <= 16
 type Edits = List<Edit> where it.size <= 24
@@ -168,8 +196,10 @@ test "it agrees with the plain version after every edit" (start: Start, edits: E
   var pair = Pair { real: Sequence.new() }
   for lanes in start { pair.apply(:append(lanes)) }
   for step in edits {
+    before = copy pair.real
     pair.apply(step)
     pair.compare()
+    expect keeps_order(before, pair.real)
   }
 
   for item in pair.plain.items { pair.compare_reach(item.value) }

@@ -49,3 +49,17 @@ fn reached(items: [Item], values: [Int]) -> List<Int> {
 
   found
 }
+
+// Returns the values outside a block that both depend on it and are depended on by it.
+pub fn Plain.intruders(self, block: [Int]) -> List<Int> {
+  earlier = @dependencies(block)
+  @dependents(block).filter(value => earlier.has(value) and not block.has(value))
+}
+
+pub fn Plain.replace(edit self, block: [Int], new: [Item]) {
+  (layers, later) = (@layers(), @dependents(block))
+  last_layer = block.map(value => layers[value]).max() else panic("a block isn't empty")
+  @remove(block)
+  before = @items.filter(item => layers[item.value] < last_layer and not later.has(item.value))
+  @items = before + new + @items.filter(item => not before.has(item))
+}
