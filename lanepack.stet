@@ -36,6 +36,18 @@ Refusal is Shown {
 
 pub type Sequence<T: Owned, Lane: Key + Copy + Owned> { ops: Slots<Op<T, Lane>>, grid: Grid<Lane> }
 
+// Two sequences are equal if their layers have equal operations, however they were built.
+pub Sequence<T: Owned + Equal, Lane: Key + Copy + Owned> is Equal {
+  fn equals(self, other: Sequence<T, Lane>) -> Bool {
+    @size() == other.size() and every layer in 0..@depth() {
+      @grid.layers.members_of(layer).all(slot => {
+        op = @ops.value_at(slot)
+        other.grid.at(layer, op.lanes[0]) is some(twin) and other.ops.value_at(twin) == op
+      })
+    }
+  }
+}
+
 pub fn Sequence.new() -> Sequence<T, Lane> { Sequence { ops: Slots.new(), grid: Grid.new() } }
 
 // Packs a list of operations, as if each were appended in turn.

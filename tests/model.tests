@@ -200,6 +200,8 @@ test "it agrees with the plain version after every edit" (start: Start, edits: E
     pair.apply(step)
     pair.compare()
     expect keeps_order(before, pair.real)
+    expect pair.real == Sequence.of(pair.plain.items)
+    expect (pair.real == before) == (pair.real.layers() == before.layers())
   }
 
   for item in pair.plain.items { pair.compare_reach(item.value) }
@@ -216,4 +218,5 @@ test "swapping independent neighbors leaves the layers equal" (all_lanes: List<L
   }
 
   expect Sequence.of(swapped).layers() == Sequence.of(items).layers()
+  expect Sequence.of(swapped) == Sequence.of(items)
 }

@@ -6,6 +6,11 @@ expect shown(packed("c b a")) == "a b c"
 expect shown(packed("a1 a2 a3")) == "a1 | a2 | a3"
 expect shown(packed("a1 a2 ab c bc d")) == "a1 c d | a2 | ab | bc"
 
+expect packed("a b ab c") == packed("c b a ab")
+expect packed("a ab") != packed("ab a")
+expect packed("a1") != packed("a2")
+expect packed("a") != packed("a b") and packed("a b") != packed("a")
+
 test "an id finds its operation and its layer" {
   var sequence = packed("a b")
   id = sequence.append("both", ['b', 'a'])
