@@ -5,7 +5,7 @@
 
 pub module
 
-import ./core/grid { Arrival, Cut, Grid }
+import ./core/grid { Arrival, Cut, Grid, are_distinct, arrives }
 import ./core/reach { Direction }
 import ./core/slots { Slot, Slots }
 
@@ -35,6 +35,14 @@ Refusal is Shown {
 }
 
 pub type Sequence<T: Owned, Lane: Key + Copy + Owned> { ops: Slots<Op<T, Lane>>, grid: Grid<Lane> }
+  claim @grid.is_packed()
+  claim every slot: Slot { @grid.has(slot) == @ops.is_used(slot) }
+  claim every slot: Slot {
+    if @ops.get(slot) is some(op) {
+      not op.lanes.is_empty()
+        and every lane: Lane { @grid.rows.uses(slot, lane) == op.lanes.has(lane) }
+    }
+  }
 
 // Two sequences are equal if their layers have equal operations, however they were built.
 pub Sequence<T: Owned + Equal, Lane: Key + Copy + Owned> is Equal {
@@ -113,6 +121,7 @@ pub fn Sequence.last(self, lane: Lane) -> Id? { @nth(lane, @lane_size(lane) - 1)
 // Returns an operation's position within a lane, or none if it isn't on that lane.
 pub fn Sequence.position(self, id: Id, lane: Lane) -> Size? {
   slot = try @ops.find(id)
+  proof @grid.rows_rise()
   if @grid.rows.uses(slot, lane) { @grid.count_before(@grid.layer(slot), lane) } else { none }
 }
 
@@ -231,18 +240,44 @@ pub fn Sequence.replace(edit self, block: [Id], take ops: List<Op<T, Lane>>) -> 
 }
 
 fn Sequence.change(edit self, gone: Set<Slot>, cut: Cut, take ops: List<Op<T, Lane>>) -> List<Id> {
+  proved require every op in ops { not op.lanes.is_empty() }
+  proved require every slot in gone { @ops.is_used(slot) }
+
   arrivals = store(edit @ops, ops)
   @grid.change(gone, cut, arrivals)
-  for slot in gone { _ = @ops.remove(slot) }
-  arrivals.map(arrival => @ops.id_at(arrival.slot))
+  ids = arrivals.map(arrival => @ops.id_at(arrival.slot))
+  @ops.remove_all(gone)
+  ids
 }
 
-fn store<T: Owned, Lane: Copy + Owned>(
+fn store<T: Owned, Lane: Copy + Owned + Equal>(
   edit slots: Slots<Op<T, Lane>>,
   take ops: List<Op<T, Lane>>,
 ) -> List<Arrival<Lane>> {
+  claim result.size == (old ops).size and are_distinct(result)
+  claim every i, arrival in result {
+    not (old slots).is_used(arrival.slot)
+      and identical(slots.get(arrival.slot), some((old ops)[i]))
+      and arrival.lanes == (old ops)[i].lanes
+  }
+
+  claim every slot: Slot {
+    arrives(result, slot) or identical(slots.get(slot), (old slots).get(slot))
+  }
+
   var arrivals = List<Arrival<Lane>>()
-  for op in take ops {
+  for done, op in take ops {
+    invariant arrivals.size == done and are_distinct(arrivals)
+    invariant every i, arrival in arrivals {
+      not (old slots).is_used(arrival.slot)
+        and identical(slots.get(arrival.slot), some((old ops)[i]))
+        and arrival.lanes == (old ops)[i].lanes
+    }
+
+    invariant every slot: Slot {
+      arrives(arrivals, slot) or identical(slots.get(slot), (old slots).get(slot))
+    }
+
     lanes = copy op.lanes
     arrivals.push(Arrival { slot: slots.add(op), lanes })
   }

@@ -1,6 +1,8 @@
 // Keeps slots packed into the earliest layers that the order of their lanes allows.
+part proofs/grid
+
 import ./layers { Layers }
-import ./rows { Rows }
+import ./rows { Link, Rows, has_no_repeats, without }
 import ./slots { Slot }
 
 pub type Grid<Lane: Key + Copy + Owned> {
@@ -15,7 +17,11 @@ pub data Arrival<Lane> { slot: Slot, lanes: List<Lane> }
 // follows a slot that's held back has to be after the cut too, or the order could have a cycle.
 pub data Cut { layer: Size = 0, held_back: Set<Slot> = Set() }
 
-pub fn Grid.new() -> Grid<Lane> { Grid { rows: Rows.new(), layers: Layers.new() } }
+pub fn Grid.new() -> Grid<Lane> {
+  claim result.is_packed() and every slot: Slot { not result.has(slot) }
+
+  Grid { rows: Rows.new(), layers: Layers.new() }
+}
 
 pub fn Grid.layer(self, slot: Slot) -> Size {
   @layers.layer_of(slot) else panic("a slot that's in use has a layer")
@@ -23,30 +29,70 @@ pub fn Grid.layer(self, slot: Slot) -> Size {
 
 // Returns how many of a lane's slots are in earlier layers than this one.
 pub fn Grid.count_before(self, layer: Int, lane: Lane) -> Size {
+  proved require @is_rising(lane)
+  claim result <= @rows.row(lane).size
+  claim every at, slot in @rows.row(lane) { (at < result) == (@level(slot) < layer) }
+
   @rows.row(lane).partition_point(slot => @layer(slot) < layer)
 }
 
 pub fn Grid.at(self, layer: Int, lane: Lane) -> Slot? {
+  proved require @is_packed()
+
+  proof @rows_rise()
   slot = try @rows.row(lane).get(@count_before(layer, lane))
   if @layer(slot) == layer { slot } else { none }
 }
 
 // Returns the lane's first slot that's in a later layer than this one, which needn't use the lane.
 pub fn Grid.next(self, slot: Slot, lane: Lane) -> Slot? {
+  proved require @is_packed()
+
+  proof @rows_rise()
   if @rows.link(slot, lane) is some(link) { return link.next }
   @rows.row(lane).get(@count_before(@layer(slot) + 1, lane))
 }
 
 pub fn Grid.previous(self, slot: Slot, lane: Lane) -> Slot? {
+  proved require @is_packed()
+
+  proof @rows_rise()
   if @rows.link(slot, lane) is some(link) { return link.previous }
   @rows.row(lane).get(@count_before(@layer(slot), lane) - 1)
 }
 
 // Puts a new slot at the end of each of its lanes. Nothing follows it, so nothing else moves.
 pub fn Grid.append(edit self, slot: Slot, lanes: [Lane]) {
-  for lane in lanes {
+  proved require @is_packed() and not @has(slot)
+  claim @is_packed() and @has(slot)
+  claim every other: Slot { other == slot or @level(other) == (old self).level(other) }
+  claim every lane: Lane {
+    @rows.row(lane) == (old @rows).row(lane) + if lanes.has(lane) { [slot] } else { [] }
+  }
+
+  for done, lane in lanes {
+    invariant identical(@layers, old @layers)
+    invariant every other: Lane {
+      @rows.row(other)
+        == (old @rows).row(other) + if lanes[..done].has(other) { [slot] } else { [] }
+    }
+
+    invariant every other: Slot { other == slot or @rows.keeps_predecessors(old @rows, other) }
+
     end = @rows.row(lane).size
-    if not @rows.uses(slot, lane) { @rows.splice(lane, end, end, [slot]) }
+    if not @rows.uses(slot, lane) { @rows.insert(lane, end, [slot]) }
+  }
+
+  @settle(slot)
+}
+
+// Gives a new slot its layer, once its predecessors have theirs.
+fn Grid.settle(edit self, slot: Slot) {
+  proved require not @has(slot)
+  claim identical(@rows, old @rows) and @has(slot) and @is_settled(slot)
+  claim every other: Slot { other == slot or @level(other) == (old self).level(other) }
+  claim every other: Slot {
+    if (old self).is_settled(other) { @is_settled(other) }
   }
 
   @layers.set(slot, @earliest_layer(slot))
@@ -54,6 +100,21 @@ pub fn Grid.append(edit self, slot: Slot, lanes: [Lane]) {
 
 // Takes out the slots that are gone, adds the arrivals at a cut, in order, and then repacks.
 pub fn Grid.change(edit self, gone: Set<Slot>, cut: Cut, arrivals: [Arrival<Lane>]) {
+  proved require @is_packed() and are_distinct(arrivals)
+  proved require every arrival in arrivals { not @has(arrival.slot) }
+  claim @is_packed()
+  claim every slot: Slot {
+    @has(slot) == (((old self).has(slot) and not gone.has(slot)) or arrives(arrivals, slot))
+  }
+
+  claim every lane: Lane {
+    every slot: Slot {
+      @rows.uses(slot, lane)
+        == (((old @rows).uses(slot, lane) and not gone.has(slot))
+          or arrives_on(arrivals, slot, lane))
+    }
+  }
+
   var disturbed = @followers_of(gone)
   @take_out(gone)
   disturbed.append(@put_in(cut, arrivals))
@@ -62,14 +123,65 @@ pub fn Grid.change(edit self, gone: Set<Slot>, cut: Cut, arrivals: [Arrival<Lane
 
 // Adds slots to their rows and layers. Returns those that follow them, which haven't made room yet.
 fn Grid.put_in(edit self, cut: Cut, arrivals: [Arrival<Lane>]) -> List<Slot> {
-  var followers = List<Slot>()
-  for lane, run in runs_by_lane(arrivals) {
-    at = @rows.row(lane).partition_point(slot => @is_before(slot, cut))
-    if @rows.row(lane).get(at) is some(follower) { followers.push(follower) }
-    @rows.splice(lane, at, at, run)
+  proved require are_distinct(arrivals) and every arrival in arrivals { @is_absent(arrival.slot) }
+  claim every slot: Slot {
+    if arrives(arrivals, slot) { @has(slot) } else { @level(slot) == (old self).level(slot) }
   }
 
-  for arrival in arrivals { @layers.set(arrival.slot, @earliest_layer(arrival.slot)) }
+  claim every lane: Lane { @has_gained(old self, lane, arrivals) }
+  claim every slot: Slot {
+    if (old self).is_settled(slot) { @is_settled(slot) or result.has(slot) }
+  }
+
+  followers = @put_in_rows(cut, arrivals)
+  spec linked = self
+  prove every slot: Slot {
+    if (old self).is_settled(slot) {
+      @is_settled(slot) or followers.has(slot) or arrives(arrivals, slot)
+    }
+  }
+
+  for done, arrival in arrivals {
+    invariant identical(@rows, linked.rows)
+    invariant every slot: Slot {
+      arrives(arrivals[..done], slot) or @level(slot) == linked.level(slot)
+    }
+
+    invariant every i in 0..done { @has(arrivals[i].slot) and @is_settled(arrivals[i].slot) }
+    invariant every slot: Slot {
+      if linked.is_settled(slot) { @is_settled(slot) }
+    }
+
+    @settle(arrival.slot)
+  }
+
+  followers
+}
+
+fn Grid.put_in_rows(edit self, cut: Cut, arrivals: [Arrival<Lane>]) -> List<Slot> {
+  proved require are_distinct(arrivals) and every arrival in arrivals { @is_absent(arrival.slot) }
+  claim identical(@layers, old @layers)
+  claim every lane: Lane { @has_gained(old self, lane, arrivals) }
+  claim every lane: Lane { @only_displaced(old self, lane, arrivals, result) }
+
+  var followers = List<Slot>()
+  runs = runs_by_lane(arrivals)
+  for lane, run in runs {
+    invariant identical(@layers, old @layers)
+    invariant every other: Lane {
+      if runs.has(other) and not _rest.has(other) {
+        @has_gained(old self, other, arrivals)
+          and @only_displaced(old self, other, arrivals, followers)
+      } else {
+        @rows.has_same_lane(old @rows, other)
+      }
+    }
+
+    at = @rows.row(lane).partition_point(slot => @is_before(slot, cut))
+    if @rows.row(lane).get(at) is some(follower) { followers.push(follower) }
+    @rows.insert(lane, at, run)
+  }
+
   followers
 }
 
@@ -78,9 +190,21 @@ fn Grid.is_before(self, slot: Slot, cut: Cut) -> Bool {
 }
 
 fn runs_by_lane<Lane: Key + Copy + Owned>(arrivals: [Arrival<Lane>]) -> Map<Lane, List<Slot>> {
+  proved require are_distinct(arrivals)
+  claim every lane: Lane { is_run(result.get(lane) else [], arrivals, lane) }
+
   var runs = Map<Lane, List<Slot>>()
-  for arrival in arrivals {
-    for lane in arrival.lanes {
+  for done, arrival in arrivals {
+    invariant every lane: Lane { is_run(runs.get(lane) else [], arrivals[..done], lane) }
+
+    spec before = runs
+    for named, lane in arrival.lanes {
+      invariant every other: Lane {
+        (runs.get(other) else [])
+          == (before.get(other) else [])
+            + if arrival.lanes[..named].has(other) { [arrival.slot] } else { [] }
+      }
+
       edit run = runs.get_or_insert(lane, [])
       if run.last() != arrival.slot { run.push(arrival.slot) }
     }
@@ -91,9 +215,33 @@ fn runs_by_lane<Lane: Key + Copy + Owned>(arrivals: [Arrival<Lane>]) -> Map<Lane
 
 // Returns the slots outside a set that directly follow one of its members.
 fn Grid.followers_of(self, members: Set<Slot>) -> List<Slot> {
+  claim every slot: Slot {
+    if @follows_any(slot, members) { result.has(slot) }
+  }
+
   var followers = List<Slot>()
   for slot in members {
-    for _, link in @rows.links_of(slot) {
+    invariant every other: Slot {
+      every done: Slot {
+        if members.has(done) and not _rest.has(done) and @rows.follows(other, done) {
+          members.has(other) or followers.has(other)
+        }
+      }
+    }
+
+    spec before = followers
+    links = @rows.links_of(slot)
+    for _, link in links {
+      invariant every other: Slot {
+        if before.has(other) { followers.has(other) }
+      }
+
+      invariant every lane: Lane {
+        if @rows.next(slot, lane) is some(other) and not _rest.has(lane) {
+          members.has(other) or followers.has(other)
+        }
+      }
+
       if link.next is some(next) and not members.has(next) { followers.push(next) }
     }
   }
@@ -101,32 +249,96 @@ fn Grid.followers_of(self, members: Set<Slot>) -> List<Slot> {
   followers
 }
 
-// Takes slots out of their rows and layers, and leaves the gaps open. Each row is spliced once,
-// however many of its slots go.
+// Takes slots out of their rows and layers, and leaves the gaps open.
 fn Grid.take_out(edit self, gone: Set<Slot>) {
-  for lane, span in @spans_by_lane(gone) {
-    (start, end) = (@count_before(span.first, lane), @count_before(span.last + 1, lane))
-    kept = @rows.row(lane)[start..end].filter(slot => not gone.has(slot))
-    @rows.splice(lane, start, end, kept)
+  proved require @is_packed()
+  claim every slot: Slot {
+    @level(slot) == if gone.has(slot) { -1 } else { (old self).level(slot) }
   }
 
-  for slot in gone { @layers.set(slot, none) }
+  claim every lane: Lane { @rows.row(lane) == without((old @rows).row(lane), gone) }
+  claim every lane: Lane { @is_rising(lane) }
+  claim every slot: Slot { @is_settled(slot) or (old self).follows_any(slot, gone) }
+
+  proof @rows_rise()
+  proof @rows.links_are_mutual()
+  @take_out_of_rows(gone)
+  for slot in gone {
+    invariant every other: Slot {
+      @level(other)
+        == if gone.has(other) and not _rest.has(other) { -1 } else { (old self).level(other) }
+    }
+
+    @layers.set(slot, none)
+  }
+}
+
+// Each row is spliced once, however many of its slots go.
+fn Grid.take_out_of_rows(edit self, gone: Set<Slot>) {
+  proved require @is_packed()
+  claim identical(@layers, old @layers)
+  claim every lane: Lane { @rows.has_lost(old @rows, lane, gone) }
+
+  proof @rows_rise()
+  spans = @spans_by_lane(gone)
+  for lane, span in spans {
+    invariant identical(@layers, old @layers)
+    invariant every other: Lane {
+      if spans.has(other) and not _rest.has(other) {
+        @rows.has_lost(old @rows, other, gone)
+      } else {
+        @rows.has_same_lane(old @rows, other)
+      }
+    }
+
+    (start, end) = (@count_before(span.first, lane), @count_before(span.last + 1, lane))
+    @rows.remove(lane, start, end, gone)
+  }
 }
 
 // The first and last layers in which some slots use a lane.
-data Span { first: Size, last: Size }
+data Span { first: Size, last: Size } where first <= last
 
 fn Grid.spans_by_lane(self, members: Set<Slot>) -> Map<Lane, Span> {
-  var spans = Map<Lane, Span>()
-  for slot in members {
-    layer = @layer(slot)
-    for lane, _ in @rows.links_of(slot) {
-      edit span = spans.get_or_insert(lane, Span { first: layer, last: layer })
-      span = Span { first: min(span.first, layer), last: max(span.last, layer) }
+  claim every slot in members {
+    every lane: Lane {
+      if @rows.uses(slot, lane) { covers(result, lane, @level(slot)) }
     }
   }
 
+  var spans = Map<Lane, Span>()
+  for slot in members {
+    invariant every done in members {
+      every lane: Lane {
+        if @rows.uses(done, lane) and not _rest.has(done) { covers(spans, lane, @level(done)) }
+      }
+    }
+
+    widen(edit spans, @rows.links_of(slot), @layer(slot))
+  }
+
   spans
+}
+
+fn widen<Lane: Key + Copy + Owned>(
+  edit spans: Map<Lane, Span>,
+  links: Map<Lane, Link>,
+  layer: Size,
+) {
+  claim every lane: Lane {
+    if links.has(lane) { covers(spans, lane, layer) }
+  }
+
+  claim every lane: Lane {
+    every other: Size {
+      if covers(old spans, lane, other) { covers(spans, lane, other) }
+    }
+  }
+
+  for lane, _ in links {
+    edit span = spans.get_or_insert(lane, Span { first: layer, last: layer })
+    span = Span { first: min(span.first, layer), last: max(span.last, layer) }
+  }
 }
 
 // Moves each slot whose predecessors have changed to its earliest layer, and follows the changes
@@ -135,20 +347,83 @@ fn Grid.spans_by_lane(self, members: Set<Slot>) -> Map<Lane, Span> {
 // Slots are visited in the order of the layers that they had. So a slot's predecessors have all
 // settled when its turn comes, and it moves at most once.
 fn Grid.repack(edit self, disturbed: [Slot]) {
-  var pending = Heap<Turn>(), latest: Slot? = none
-  for slot in disturbed { pending.push(Turn { layer: @layer(slot), slot }, is_sooner) }
-  while pending.pop(is_sooner) is some(turn) {
-    // A slot is queued once for each predecessor that moves, and those turns come out together.
-    if latest == turn.slot { continue }
-    latest = turn.slot
+  proved require every slot: Slot { @is_settled(slot) or disturbed.has(slot) }
+  claim @is_packed() and identical(@rows, old @rows)
+  claim every slot: Slot { @has(slot) == (old self).has(slot) }
 
-    earliest = @earliest_layer(turn.slot)
-    if earliest == @layer(turn.slot) { continue }
-    @layers.set(turn.slot, earliest)
-    for _, link in @rows.links_of(turn.slot) {
-      if link.next is some(slot) { pending.push(Turn { layer: @layer(slot), slot }, is_sooner) }
+  var pending = Heap<Turn>(), latest: Slot? = none
+  for done, slot in disturbed {
+    invariant every queued in disturbed[..done] { is_queued(pending, queued) }
+
+    @queue(edit pending, slot)
+  }
+
+  while next_turn(edit pending) is some(slot) {
+    invariant identical(@rows, old @rows)
+    invariant every other: Slot { @has(other) == (old self).has(other) }
+    invariant every other: Slot { @is_settled(other) or is_queued(pending, other) }
+    invariant if latest is some(other) { @is_settled(other) }
+
+    // A slot is queued once for each predecessor that moves, and those turns come out together.
+    if latest == slot { continue }
+    latest = slot
+    if @move_to_earliest(slot) { @queue_followers(edit pending, slot) }
+  }
+}
+
+// Returns whether the slot had to move.
+fn Grid.move_to_earliest(edit self, slot: Slot) -> Bool {
+  claim identical(@rows, old @rows) and @is_settled(slot)
+  claim every other: Slot { @has(other) == (old self).has(other) }
+  claim every other: Slot {
+    if (old self).is_settled(other) {
+      @is_settled(other) or (result and @rows.follows(other, slot))
     }
   }
+
+  earliest = @earliest_layer(slot)
+  if earliest == @layer(slot) { return false }
+  proof @rows.links_are_mutual()
+  @layers.set(slot, earliest)
+  true
+}
+
+fn Grid.queue_followers(self, edit pending: Heap<Turn>, slot: Slot) {
+  claim every other: Slot {
+    if is_queued(old pending, other) or @rows.follows(other, slot) { is_queued(pending, other) }
+  }
+
+  links = @rows.links_of(slot)
+  for _, link in links {
+    invariant every other: Slot {
+      if is_queued(old pending, other) { is_queued(pending, other) }
+    }
+
+    invariant every lane: Lane {
+      if @rows.next(slot, lane) is some(other) and not _rest.has(lane) { is_queued(pending, other) }
+    }
+
+    if link.next is some(next) { @queue(edit pending, next) }
+  }
+}
+
+fn Grid.queue(self, edit pending: Heap<Turn>, slot: Slot) {
+  claim is_queued(pending, slot)
+  claim every other: Slot {
+    if is_queued(old pending, other) { is_queued(pending, other) }
+  }
+
+  pending.push(Turn { layer: @layer(slot), slot }, is_sooner)
+}
+
+fn next_turn(edit pending: Heap<Turn>) -> Slot? {
+  claim every slot: Slot {
+    if is_queued(old pending, slot) {
+      result == slot or (result is not none and is_queued(pending, slot))
+    }
+  }
+
+  pending.pop(is_sooner)?.slot
 }
 
 data Turn { layer: Size, slot: Slot }
@@ -156,10 +431,74 @@ data Turn { layer: Size, slot: Slot }
 fn is_sooner(a: Turn, b: Turn) -> Bool { (a.layer, a.slot) < (b.layer, b.slot) }
 
 fn Grid.earliest_layer(self, slot: Slot) -> Size {
+  claim @is_earliest(slot, result)
+
   var earliest: Size = 0
-  for _, link in @rows.links_of(slot) {
+  links = @rows.links_of(slot)
+  for _, link in links {
+    invariant every lane: Lane {
+      if @rows.previous(slot, lane) is some(other) and not _rest.has(lane) {
+        0 <= @level(other) < earliest
+      }
+    }
+
+    invariant earliest == 0 or any lane: Lane {
+      @rows.previous(slot, lane) is some(other) and @level(other) == earliest - 1
+    }
+
     if link.previous is some(previous) { earliest = max(earliest, @layer(previous) + 1) }
   }
 
   earliest
+}
+
+// A slot's layer, or -1 if it has none.
+pub spec fn Grid.level(self, slot: Slot) -> Int {
+  if @layers.layer_of(slot) is some(layer) { layer } else { -1 }
+}
+
+pub spec fn Grid.has(self, slot: Slot) -> Bool { @level(slot) >= 0 }
+
+// Whether this layer comes after all of a slot's predecessors, and the one before it doesn't.
+spec fn Grid.is_earliest(self, slot: Slot, layer: Int) -> Bool {
+  (every lane: Lane {
+    if @rows.previous(slot, lane) is some(other) { 0 <= @level(other) < layer }
+  })
+    and (layer == 0 or any lane: Lane {
+      @rows.previous(slot, lane) is some(other) and @level(other) == layer - 1
+    })
+}
+
+pub spec fn Grid.is_settled(self, slot: Slot) -> Bool {
+  if @has(slot) {
+    @is_earliest(slot, @level(slot))
+  } else {
+    every lane: Lane { not @rows.uses(slot, lane) }
+  }
+}
+
+pub spec fn Grid.is_packed(self) -> Bool {
+  every slot: Slot { @is_settled(slot) }
+}
+
+// Whether each of a lane's slots is in a later layer than those ahead of it.
+pub spec fn Grid.is_rising(self, lane: Lane) -> Bool {
+  row = @rows.row(lane)
+  every j in 0..row.size {
+    @has(row[j]) and every i in 0..j { @level(row[i]) < @level(row[j]) }
+  }
+}
+
+pub spec fn are_distinct<Lane>(arrivals: [Arrival<Lane>]) -> Bool {
+  every j in 0..arrivals.size {
+    every i in 0..j { arrivals[i].slot != arrivals[j].slot }
+  }
+}
+
+pub spec fn arrives<Lane>(arrivals: [Arrival<Lane>], slot: Slot) -> Bool {
+  any arrival in arrivals { arrival.slot == slot }
+}
+
+pub spec fn arrives_on<Lane: Equal>(arrivals: [Arrival<Lane>], slot: Slot, lane: Lane) -> Bool {
+  any arrival in arrivals { arrival.slot == slot and arrival.lanes.has(lane) }
 }

@@ -2,6 +2,8 @@
 //
 // The order is stored twice. A lane's row answers questions about positions, and a slot's links
 // give its neighbors without a search, which is what repacking spends its time on.
+part proofs/rows
+
 import ./slots { Slot }
 
 pub data Link { previous: Slot?, next: Slot? }
@@ -29,23 +31,26 @@ pub fn Rows.row(self, lane: Lane) -> [Slot] {
 
 pub fn Rows.link(self, slot: Slot, lane: Lane) -> Link? { link_in(@links, slot, lane) }
 
-pub fn Rows.uses(self, slot: Slot, lane: Lane) -> Bool { @link(slot, lane) is not none }
+pub fn Rows.uses(self, slot: Slot, lane: Lane) -> Bool {
+  claim result == @row(lane).has(slot)
+
+  @link(slot, lane) is not none
+}
 
 // The slot has to have been put in a row.
-pub fn Rows.links_of(self, slot: Slot) -> read Map<Lane, Link> { @links[slot] }
+pub fn Rows.links_of(self, slot: Slot) -> read Map<Lane, Link> {
+  claim every lane: Lane { result.get(lane) == @link(slot, lane) }
+
+  @links[slot]
+}
 
 // Replaces the part `start..end` of a lane's row.
-pub fn Rows.splice(edit self, lane: Lane, start: Size, end: Size, take run: List<Slot>) {
+fn Rows.splice(edit self, lane: Lane, start: Size, end: Size, take run: List<Slot>) {
   spec spliced = (old self).row(lane)[..start] + old run + (old self).row(lane)[end..]
 
   proved require start <= end <= @row(lane).size and has_no_repeats(spliced)
   claim @row(lane) == spliced
-  claim every other: Lane { other == lane or @row(other) == (old self).row(other) }
-  claim every other: Lane {
-    every slot: Slot {
-      other == lane or @link(slot, other) == (old self).link(slot, other)
-    }
-  }
+  claim @only_changed(old self, lane)
 
   edit row = @rows.get_or_insert(lane, [])
   splice_row(edit row, edit @links, lane, start, end, run)
@@ -57,6 +62,53 @@ pub fn Rows.splice(edit self, lane: Lane, start: Size, end: Size, take run: List
 
   prove every other: Lane { is_linked(row_in(@rows, other), @links, other) } by {
     if other != lane { prove is_linked(row_in(old @rows, other), old @links, other) }
+  }
+}
+
+// Puts a run of slots into a lane's row, ahead of the one that's at this position.
+pub fn Rows.insert(edit self, lane: Lane, at: Size, take run: List<Slot>) {
+  proved require at <= @row(lane).size
+  proved require has_no_repeats(run) and every slot in run { not @uses(slot, lane) }
+  claim @row(lane) == (old self).row(lane)[..at] + old run + (old self).row(lane)[at..]
+  claim @only_changed(old self, lane)
+  claim every slot: Slot {
+    @uses(slot, lane) == ((old self).uses(slot, lane) or (old run).has(slot))
+  }
+
+  claim every slot: Slot {
+    (old run).has(slot)
+      or (old self).row(lane).get(at) == slot
+      or @previous(slot, lane) == (old self).previous(slot, lane)
+  }
+
+  spec row = @row(lane)
+  spec added = run.size
+  @splice(lane, at, at, run)
+  prove every i, slot in row {
+    @row(lane)[if i < at { i } else { i + added }] == slot
+  }
+
+  prove every i, slot in row { i == at or @previous(slot, lane) == row.get(i - 1) }
+}
+
+// Takes the slots that are gone out of a lane's row. They all have to be in its part `start..end`.
+pub fn Rows.remove(edit self, lane: Lane, start: Size, end: Size, gone: Set<Slot>) {
+  proved require start <= end <= @row(lane).size
+  proved require every at, slot in @row(lane) {
+    if gone.has(slot) { start <= at < end }
+  }
+
+  claim @has_lost(old self, lane, gone) and @only_changed(old self, lane)
+
+  spec row = @row(lane)
+  kept = @row(lane)[start..end].filter(slot => not gone.has(slot))
+  proof without_part(row, start, end, gone)
+  proof without_adds_no_repeats(row, gone)
+  @splice(lane, start, end, kept)
+  prove every at, slot in row {
+    gone.has(slot) or (at > 0 and gone.has(row[at - 1])) or @previous(slot, lane) == row.get(at - 1)
+  } by {
+    without_keeps_neighbors(row, gone, at)
   }
 }
 
@@ -148,6 +200,51 @@ fn link_in<Lane: Key>(links: [Map<Lane, Link>], slot: Slot, lane: Lane) -> Link?
 
 fn link_at(row: [Slot], at: Size) -> Link {
   Link { previous: row.get(at - 1), next: row.get(at + 1) }
+}
+
+pub spec fn Rows.previous(self, slot: Slot, lane: Lane) -> Slot? {
+  (try @link(slot, lane)).previous
+}
+
+pub spec fn Rows.next(self, slot: Slot, lane: Lane) -> Slot? { (try @link(slot, lane)).next }
+
+// Whether one slot comes directly after another on some lane.
+pub spec fn Rows.follows(self, later: Slot, earlier: Slot) -> Bool {
+  any lane: Lane { @next(earlier, lane) == later }
+}
+
+// Whether a slot has the lanes that it had before, and comes directly after the same slots on them.
+pub spec fn Rows.keeps_predecessors(self, before: Rows<Lane>, slot: Slot) -> Bool {
+  every lane: Lane {
+    @uses(slot, lane) == before.uses(slot, lane)
+      and @previous(slot, lane) == before.previous(slot, lane)
+  }
+}
+
+pub spec fn Rows.has_same_lane(self, before: Rows<Lane>, lane: Lane) -> Bool {
+  @row(lane) == before.row(lane)
+    and every slot: Slot { @link(slot, lane) == before.link(slot, lane) }
+}
+
+pub spec fn Rows.only_changed(self, before: Rows<Lane>, lane: Lane) -> Bool {
+  every other: Lane { other == lane or @has_same_lane(before, other) }
+}
+
+// Whether a lane has lost just the slots that are gone, so that only their followers are affected.
+pub spec fn Rows.has_lost(self, before: Rows<Lane>, lane: Lane, gone: Set<Slot>) -> Bool {
+  @row(lane) == without(before.row(lane), gone)
+    and (every slot: Slot {
+      @uses(slot, lane) == (before.uses(slot, lane) and not gone.has(slot))
+    })
+    and every slot: Slot {
+      gone.has(slot)
+        or (before.previous(slot, lane) is some(previous) and gone.has(previous))
+        or @previous(slot, lane) == before.previous(slot, lane)
+    }
+}
+
+pub spec fn without(row: [Slot], gone: Set<Slot>) -> [Slot] {
+  row.filter(slot => not gone.has(slot))
 }
 
 spec fn row_in<Lane: Key>(rows: Map<Lane, List<Slot>>, lane: Lane) -> [Slot] {

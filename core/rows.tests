@@ -1,7 +1,7 @@
 test "a splice relinks the run and its two neighbors" {
   var rows = Rows<Text>.new()
-  rows.splice("a", 0, 0, [0, 1, 2, 3])
-  rows.splice("b", 0, 0, [2, 1])
+  rows.insert("a", 0, [0, 1, 2, 3])
+  rows.insert("b", 0, [2, 1])
   rows.splice("a", 1, 3, [7])
   expect rows.row("a") == [0, 7, 3]
   expect rows.link(0, "a") == Link { previous: none, next: 7 }
@@ -12,7 +12,7 @@ test "a splice relinks the run and its two neighbors" {
 
 test "a lane is forgotten when its last slot leaves" {
   var rows = Rows<Text>.new()
-  rows.splice("a", 0, 0, [4])
+  rows.insert("a", 0, [4])
   expect rows.lanes() == ["a"]
   rows.splice("a", 0, 1, [])
   expect rows.lanes().is_empty() and rows.row("a").is_empty() and rows.links_of(4).is_empty()

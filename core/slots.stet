@@ -67,6 +67,24 @@ pub fn Slots.remove(edit self, slot: Slot) -> T {
   value
 }
 
+pub fn Slots.remove_all(edit self, gone: Set<Slot>) {
+  claim every slot: Slot {
+    if gone.has(slot) { not @is_used(slot) } else { identical(@get(slot), (old self).get(slot)) }
+  }
+
+  for slot in gone {
+    invariant every other: Slot {
+      if gone.has(other) and not _rest.has(other) {
+        not @is_used(other)
+      } else {
+        identical(@get(other), (old self).get(other))
+      }
+    }
+
+    _ = @remove(slot)
+  }
+}
+
 pub spec fn Slots.get(self, slot: Slot) -> T? {
   if slot < @entries.size { @entries[slot].value } else { none }
 }

@@ -1,0 +1,58 @@
+part of grid
+
+pub proof fn Grid.rows_rise(self) {
+  require @is_packed()
+  claim every lane: Lane { @is_rising(lane) }
+
+  prove every lane: Lane { @is_rising(lane) } by {
+    row = @rows.row(lane)
+    prove every j in 0..row.size { @has(row[j]) }
+    prove every j in 1..row.size { @level(row[j - 1]) < @level(row[j]) }
+    prove every j in 0..row.size {
+      every i in 0..j { @level(row[i]) < @level(row[j]) }
+    }
+  }
+}
+
+spec fn is_queued(pending: Heap<Turn>, slot: Slot) -> Bool {
+  any turn in pending.items() { turn.slot == slot }
+}
+
+// Whether a slot is outside a set, and directly follows one of its members.
+spec fn Grid.follows_any(self, slot: Slot, members: Set<Slot>) -> Bool {
+  not members.has(slot) and any member: Slot { members.has(member) and @rows.follows(slot, member) }
+}
+
+spec fn covers<Lane: Key>(spans: Map<Lane, Span>, lane: Lane, layer: Int) -> Bool {
+  spans.get(lane) is some(span) and span.first <= layer <= span.last
+}
+
+spec fn Grid.is_absent(self, slot: Slot) -> Bool {
+  not @has(slot) and every lane: Lane { not @rows.uses(slot, lane) }
+}
+
+// Whether a run has just the arrivals that use a lane.
+spec fn is_run<Lane: Equal>(run: [Slot], arrivals: [Arrival<Lane>], lane: Lane) -> Bool {
+  has_no_repeats(run) and every slot: Slot { run.has(slot) == arrives_on(arrivals, slot, lane) }
+}
+
+spec fn Grid.has_gained(self, before: Grid<Lane>, lane: Lane, arrivals: [Arrival<Lane>]) -> Bool {
+  every slot: Slot {
+    @rows.uses(slot, lane) == (before.rows.uses(slot, lane) or arrives_on(arrivals, slot, lane))
+  }
+}
+
+// Whether only the arrivals and their followers have new predecessors on a lane.
+spec fn Grid.only_displaced(
+  self,
+  before: Grid<Lane>,
+  lane: Lane,
+  arrivals: [Arrival<Lane>],
+  followers: [Slot],
+) -> Bool {
+  every slot: Slot {
+    arrives(arrivals, slot)
+      or followers.has(slot)
+      or @rows.previous(slot, lane) == before.rows.previous(slot, lane)
+  }
+}
