@@ -191,6 +191,7 @@ pub fn Sequence.insert_after(edit self, id: Id, take value: T, lanes: [Lane]) ->
 pub fn Sequence.insert_all(edit self, layer: Size, take ops: List<Op<T, Lane>>) -> List<Id>
     fails Refusal {
   if ops.any(op => op.lanes.is_empty()) { fail :no_lanes }
+  proof @grid.rows_rise()
   @change(Set(), Cut { layer }, ops)
 }
 
@@ -241,7 +242,7 @@ pub fn Sequence.replace(edit self, block: [Id], take ops: List<Op<T, Lane>>) -> 
 
 fn Sequence.change(edit self, gone: Set<Slot>, cut: Cut, take ops: List<Op<T, Lane>>) -> List<Id> {
   proved require every op in ops { not op.lanes.is_empty() }
-  proved require every slot in gone { @ops.is_used(slot) }
+  proved require @grid.is_cut(cut) and every slot in gone { @ops.is_used(slot) }
 
   arrivals = store(edit @ops, ops)
   @grid.change(gone, cut, arrivals)

@@ -100,7 +100,7 @@ fn Grid.settle(edit self, slot: Slot) {
 
 // Takes out the slots that are gone, adds the arrivals at a cut, in order, and then repacks.
 pub fn Grid.change(edit self, gone: Set<Slot>, cut: Cut, arrivals: [Arrival<Lane>]) {
-  proved require @is_packed() and are_distinct(arrivals)
+  proved require @is_packed() and @is_cut(cut) and are_distinct(arrivals)
   proved require every arrival in arrivals { not @has(arrival.slot) }
   claim @is_packed()
   claim every slot: Slot {
@@ -115,15 +115,32 @@ pub fn Grid.change(edit self, gone: Set<Slot>, cut: Cut, arrivals: [Arrival<Lane
     }
   }
 
+  claim every a: Slot {
+    every b: Slot {
+      if @precedes(a, b) { (old self).may_precede(a, b, cut, arrivals) }
+    }
+  }
+
   var disturbed = @followers_of(gone)
   @take_out(gone)
+  spec emptied = self
+  prove @is_cut(cut)
   disturbed.append(@put_in(cut, arrivals))
+  spec filled = self
   @repack(disturbed)
+  proof @rows_rise()
+  prove every a: Slot {
+    every b: Slot {
+      if @precedes(a, b) { emptied.may_precede(a, b, cut, arrivals) }
+    }
+  }
 }
 
 // Adds slots to their rows and layers. Returns those that follow them, which haven't made room yet.
 fn Grid.put_in(edit self, cut: Cut, arrivals: [Arrival<Lane>]) -> List<Slot> {
   proved require are_distinct(arrivals) and every arrival in arrivals { @is_absent(arrival.slot) }
+  proved require @is_cut(cut) and every lane: Lane { @is_rising(lane) }
+  claim every lane: Lane { (old self).is_in_order(@rows.row(lane), cut, arrivals) }
   claim every slot: Slot {
     if arrives(arrivals, slot) { @has(slot) } else { @level(slot) == (old self).level(slot) }
   }
@@ -160,6 +177,8 @@ fn Grid.put_in(edit self, cut: Cut, arrivals: [Arrival<Lane>]) -> List<Slot> {
 
 fn Grid.put_in_rows(edit self, cut: Cut, arrivals: [Arrival<Lane>]) -> List<Slot> {
   proved require are_distinct(arrivals) and every arrival in arrivals { @is_absent(arrival.slot) }
+  proved require @is_cut(cut) and every lane: Lane { @is_rising(lane) }
+  claim every lane: Lane { (old self).is_in_order(@rows.row(lane), cut, arrivals) }
   claim identical(@layers, old @layers)
   claim every lane: Lane { @has_gained(old self, lane, arrivals) }
   claim every lane: Lane { @only_displaced(old self, lane, arrivals, result) }
@@ -172,12 +191,14 @@ fn Grid.put_in_rows(edit self, cut: Cut, arrivals: [Arrival<Lane>]) -> List<Slot
       if runs.has(other) and not _rest.has(other) {
         @has_gained(old self, other, arrivals)
           and @only_displaced(old self, other, arrivals, followers)
+          and (old self).is_in_order(@rows.row(other), cut, arrivals)
       } else {
         @rows.has_same_lane(old @rows, other)
       }
     }
 
-    at = @rows.row(lane).partition_point(slot => @is_before(slot, cut))
+    at = @count_ahead_of(cut, lane)
+    proof { (old self).run_fits_in(lane, at, run, cut, arrivals) }
     if @rows.row(lane).get(at) is some(follower) { followers.push(follower) }
     @rows.insert(lane, at, run)
   }
@@ -185,17 +206,24 @@ fn Grid.put_in_rows(edit self, cut: Cut, arrivals: [Arrival<Lane>]) -> List<Slot
   followers
 }
 
-fn Grid.is_before(self, slot: Slot, cut: Cut) -> Bool {
-  @layer(slot) < cut.layer and not cut.held_back.has(slot)
+// Returns how many of a lane's slots come before a cut.
+fn Grid.count_ahead_of(self, cut: Cut, lane: Lane) -> Size {
+  proved require @is_rising(lane) and @is_cut_on(lane, cut)
+  claim result <= @rows.row(lane).size
+  claim every at, slot in @rows.row(lane) { (at < result) == @is_ahead_of(slot, cut) }
+
+  @rows.row(lane).partition_point(slot => @layer(slot) < cut.layer and not cut.held_back.has(slot))
 }
 
 fn runs_by_lane<Lane: Key + Copy + Owned>(arrivals: [Arrival<Lane>]) -> Map<Lane, List<Slot>> {
   proved require are_distinct(arrivals)
   claim every lane: Lane { is_run(result.get(lane) else [], arrivals, lane) }
+  claim every lane: Lane { is_in_arrival_order(result.get(lane) else [], arrivals) }
 
   var runs = Map<Lane, List<Slot>>()
   for done, arrival in arrivals {
     invariant every lane: Lane { is_run(runs.get(lane) else [], arrivals[..done], lane) }
+    invariant every lane: Lane { is_in_arrival_order(runs.get(lane) else [], arrivals) }
 
     spec before = runs
     for named, lane in arrival.lanes {
@@ -486,6 +514,50 @@ pub spec fn Grid.is_rising(self, lane: Lane) -> Bool {
   row = @rows.row(lane)
   every j in 0..row.size {
     @has(row[j]) and every i in 0..j { @level(row[i]) < @level(row[j]) }
+  }
+}
+
+// Whether two slots share a lane, and the first is in the earlier layer.
+pub spec fn Grid.precedes(self, a: Slot, b: Slot) -> Bool {
+  @level(a) < @level(b) and any lane: Lane { @rows.uses(a, lane) and @rows.uses(b, lane) }
+}
+
+pub spec fn Grid.is_ahead_of(self, slot: Slot, cut: Cut) -> Bool {
+  @level(slot) < cut.layer and not cut.held_back.has(slot)
+}
+
+// Whether nothing that's after the cut precedes something that's ahead of it.
+pub spec fn Grid.is_cut(self, cut: Cut) -> Bool {
+  every lane: Lane { @is_cut_on(lane, cut) }
+}
+
+pub spec fn Grid.is_cut_on(self, lane: Lane, cut: Cut) -> Bool {
+  row = @rows.row(lane)
+  every j in 0..row.size {
+    every i in 0..j {
+      if @is_ahead_of(row[j], cut) { @is_ahead_of(row[i], cut) }
+    }
+  }
+}
+
+// The order that two slots have on a lane, once the arrivals have been added to this grid.
+pub spec fn Grid.may_precede(self, a: Slot, b: Slot, cut: Cut, arrivals: [Arrival<Lane>]) -> Bool {
+  if @has(a) and @has(b) {
+    @level(a) < @level(b)
+  } else if @has(a) {
+    @is_ahead_of(a, cut)
+  } else if @has(b) {
+    not @is_ahead_of(b, cut)
+  } else {
+    arrives_sooner(a, b, arrivals)
+  }
+}
+
+pub spec fn arrives_sooner<Lane>(a: Slot, b: Slot, arrivals: [Arrival<Lane>]) -> Bool {
+  every i in 0..arrivals.size {
+    every j in 0..arrivals.size {
+      if arrivals[i].slot == a and arrivals[j].slot == b { i < j }
+    }
   }
 }
 

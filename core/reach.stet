@@ -15,14 +15,38 @@ pub fn reach<Lane: Key + Copy + Owned>(
   direction: Direction,
   depth: Int,
 ) -> Set<Slot> {
+  claim every slot in start { result.has(slot) }
+  claim every slot in result { has_neighbors(grid, result, slot, direction, depth) }
+  claim every slot in result { start.has(slot) or is_led_to(grid, result, slot, direction) }
+
   var found = copy start, unvisited = start.keys()
   while unvisited.pop() is some(slot) {
-    for _, link in grid.rows.links_of(slot) {
-      if neighbor(link, direction) is some(other)
-          and grid.layer(other) < depth
-          and found.add(other) {
-        unvisited.push(other)
+    invariant (every first in start { found.has(first) })
+      and every other in unvisited { found.has(other) }
+    invariant every other in found {
+      unvisited.has(other) or has_neighbors(grid, found, other, direction, depth)
+    }
+
+    invariant every other in found { start.has(other) or is_led_to(grid, found, other, direction) }
+
+    spec (was_found, was_unvisited) = (found, unvisited)
+    links = grid.rows.links_of(slot)
+    for _, link in links {
+      invariant every other in was_found { found.has(other) }
+      invariant every other in was_unvisited { unvisited.has(other) }
+      invariant every other in unvisited { found.has(other) }
+      invariant every other in found {
+        was_found.has(other) or (unvisited.has(other) and leads_to(grid, slot, other, direction))
       }
+
+      invariant every lane: Lane {
+        if step(grid, slot, lane, direction) is some(other) and not _rest.has(lane) {
+          grid.level(other) >= depth or found.has(other)
+        }
+      }
+
+      other = neighbor(link, direction) else continue
+      if grid.layer(other) < depth and found.add(other) { unvisited.push(other) }
     }
   }
 
@@ -32,6 +56,9 @@ pub fn reach<Lane: Key + Copy + Owned>(
 // Returns the place where a block's replacement goes, which is after all that the block depends on,
 // and before all that depends on it.
 pub fn cut_for<Lane: Key + Copy + Owned>(grid: Grid<Lane>, block: Set<Slot>) -> Cut fails Intruder {
+  proved require grid.is_packed()
+  claim if succeeds { grid.is_cut(result) }
+
   var last_layer: Size = 0
   for slot in block { last_layer = max(last_layer, grid.layer(slot)) }
 
@@ -44,12 +71,82 @@ pub fn cut_for<Lane: Key + Copy + Owned>(grid: Grid<Lane>, block: Set<Slot>) -> 
     }
   }
 
-  Cut { layer: last_layer, held_back }
+  cut = Cut { layer: last_layer, held_back }
+  proof closed_set_makes_a_cut(grid, cut)
+  cut
 }
 
 fn neighbor(link: Link, direction: Direction) -> Slot? {
   match direction {
     :backward => link.previous
     :forward => link.next
+  }
+}
+
+spec fn step<Lane: Key + Copy + Owned>(
+  grid: Grid<Lane>,
+  slot: Slot,
+  lane: Lane,
+  direction: Direction,
+) -> Slot? {
+  match direction {
+    :backward => grid.rows.previous(slot, lane)
+    :forward => grid.rows.next(slot, lane)
+  }
+}
+
+spec fn leads_to<Lane: Key + Copy + Owned>(
+  grid: Grid<Lane>,
+  slot: Slot,
+  other: Slot,
+  direction: Direction,
+) -> Bool {
+  any lane: Lane { step(grid, slot, lane, direction) == other }
+}
+
+spec fn is_led_to<Lane: Key + Copy + Owned>(
+  grid: Grid<Lane>,
+  found: Set<Slot>,
+  slot: Slot,
+  direction: Direction,
+) -> Bool {
+  any other: Slot { found.has(other) and leads_to(grid, other, slot, direction) }
+}
+
+spec fn has_neighbors<Lane: Key + Copy + Owned>(
+  grid: Grid<Lane>,
+  found: Set<Slot>,
+  slot: Slot,
+  direction: Direction,
+  depth: Int,
+) -> Bool {
+  every lane: Lane {
+    if step(grid, slot, lane, direction) is some(other) and grid.level(other) < depth {
+      found.has(other)
+    }
+  }
+}
+
+proof fn closed_set_makes_a_cut<Lane: Key + Copy + Owned>(grid: Grid<Lane>, cut: Cut) {
+  require grid.is_packed()
+  require every slot in cut.held_back {
+    has_neighbors(grid, cut.held_back, slot, :forward, cut.layer)
+  }
+
+  claim grid.is_cut(cut)
+
+  grid.rows_rise()
+  prove every lane: Lane { grid.is_cut_on(lane, cut) } by {
+    row = grid.rows.row(lane)
+    prove every j in 1..row.size { grid.rows.next(row[j - 1], lane) == row[j] }
+    prove every j in 1..row.size {
+      if grid.is_ahead_of(row[j], cut) { grid.is_ahead_of(row[j - 1], cut) }
+    }
+
+    prove every j in 0..row.size {
+      every i in 0..j {
+        if grid.is_ahead_of(row[j], cut) { grid.is_ahead_of(row[i], cut) }
+      }
+    }
   }
 }

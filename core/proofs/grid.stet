@@ -56,3 +56,32 @@ spec fn Grid.only_displaced(
       or @rows.previous(slot, lane) == before.rows.previous(slot, lane)
   }
 }
+
+spec fn is_in_arrival_order<Lane>(run: [Slot], arrivals: [Arrival<Lane>]) -> Bool {
+  every j in 0..run.size {
+    every i in 0..j { arrives_sooner(run[i], run[j], arrivals) }
+  }
+}
+
+spec fn Grid.is_in_order(self, row: [Slot], cut: Cut, arrivals: [Arrival<Lane>]) -> Bool {
+  every j in 0..row.size {
+    every i in 0..j { @may_precede(row[i], row[j], cut, arrivals) }
+  }
+}
+
+proof fn Grid.run_fits_in(
+  self,
+  lane: Lane,
+  at: Int,
+  run: [Slot],
+  cut: Cut,
+  arrivals: [Arrival<Lane>],
+) {
+  spec row = @rows.row(lane)
+
+  require @is_rising(lane) and 0 <= at <= row.size
+  require every i, slot in row { (i < at) == @is_ahead_of(slot, cut) }
+  require is_in_arrival_order(run, arrivals) and every slot in run { not @has(slot) }
+
+  claim @is_in_order(row[..at] + run + row[at..], cut, arrivals)
+}
