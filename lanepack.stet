@@ -5,6 +5,8 @@
 
 pub module
 
+part proofs/sequence
+
 import ./core/grid { Arrival, Cut, Grid, are_distinct, arrives }
 import ./core/reach { Direction }
 import ./core/slots { Slot, Slots }
@@ -43,6 +45,8 @@ pub type Sequence<T: Owned, Lane: Key + Copy + Owned> { ops: Slots<Op<T, Lane>>,
         and every lane: Lane { @grid.rows.uses(slot, lane) == op.lanes.has(lane) }
     }
   }
+  // Operations that share a lane never change order, and an id never comes to mean another one.
+  claim every pub method { @keeps_order(old self) and @keeps_ids(old self) }
 
 // Two sequences are equal if their layers have equal operations, however they were built.
 pub Sequence<T: Owned + Equal, Lane: Key + Copy + Owned> is Equal {
@@ -56,7 +60,11 @@ pub Sequence<T: Owned + Equal, Lane: Key + Copy + Owned> is Equal {
   }
 }
 
-pub fn Sequence.new() -> Sequence<T, Lane> { Sequence { ops: Slots.new(), grid: Grid.new() } }
+pub fn Sequence.new() -> Sequence<T, Lane> {
+  claim every id: Id { not result.has(id) }
+
+  Sequence { ops: Slots.new(), grid: Grid.new() }
+}
 
 // Packs a list of operations, as if each were appended in turn.
 pub fn Sequence.of(take ops: List<Op<T, Lane>>) -> Sequence<T, Lane> fails Refusal {
@@ -75,7 +83,7 @@ pub fn Sequence.has(self, id: Id) -> Bool { @ops.find(id) is not none }
 
 pub fn Sequence.get(self, id: Id) -> read Op<T, Lane>? { @ops.value_at(try @ops.find(id)) }
 
-pub fn Sequence.layer_of(self, id: Id) -> Size? { @grid.layer(try @ops.find(id)) }
+pub fn Sequence.layer_of(self, id: Id) -> Size? { @grid.layers.layer_of(try @ops.find(id)) }
 
 // Returns a layer's operations, in no particular order. A layer that doesn't exist has none.
 pub fn Sequence.layer(self, layer: Int) -> List<Id> { @ids_at(@grid.layers.members_of(layer)) }
@@ -165,31 +173,72 @@ fn Sequence.reached_from(self, slot: Slot, direction: Direction) -> List<Slot> {
 
 // Adds an operation after everything that shares a lane with it.
 pub fn Sequence.append(edit self, take value: T, lanes: [Lane]) -> Id fails Refusal {
+  claim fails == lanes.is_empty()
+  claim if fails { identical(self, old self) }
+  claim if succeeds {
+    @has_added(old self, result, old value, lanes) and every id: Id { not @precedes(result, id) }
+  }
+
+  claim every id: Id {
+    if (old self).has(id) { @layer_of(id) == (old self).layer_of(id) }
+  }
+
   if lanes.is_empty() { fail :no_lanes }
   slot = @ops.add(Op { value, lanes: copy lanes })
   @grid.append(slot, lanes)
+  proof @grid.rows_rise()
   @ops.id_at(slot)
 }
 
 // Adds an operation after what's in earlier layers than this one, and before the rest, as far as
 // they share lanes with it. It then sinks as far as it can, and pushes back what has to follow it.
 pub fn Sequence.insert(edit self, layer: Size, take value: T, lanes: [Lane]) -> Id fails Refusal {
+  claim fails == lanes.is_empty()
+  claim if fails { identical(self, old self) }
+  claim if succeeds {
+    @has_added(old self, result, old value, lanes) and @went_in_at(old self, result, layer)
+  }
+
   @insert_all(layer, [Op { value, lanes: copy lanes }])[0]
 }
 
 // Inserts an operation at another's layer, so it comes just before it on any lane that they share.
 pub fn Sequence.insert_before(edit self, id: Id, take value: T, lanes: [Lane]) -> Id fails Refusal {
+  claim fails == (lanes.is_empty() or not (old self).has(id))
+  claim if fails { identical(self, old self) }
+  claim if succeeds {
+    @has_added(old self, result, old value, lanes)
+      and @went_in_at(old self, result, (old self).level(id))
+  }
+
   @insert(@grid.layer(@slot_of(id)), value, lanes)
 }
 
 // Inserts an operation at the layer after another's.
 pub fn Sequence.insert_after(edit self, id: Id, take value: T, lanes: [Lane]) -> Id fails Refusal {
+  claim fails == (lanes.is_empty() or not (old self).has(id))
+  claim if fails { identical(self, old self) }
+  claim if succeeds {
+    @has_added(old self, result, old value, lanes)
+      and @went_in_at(old self, result, (old self).level(id) + 1)
+  }
+
   @insert(@grid.layer(@slot_of(id)) + 1, value, lanes)
 }
 
 // Inserts several operations at one place, in order, and returns their ids in that order.
 pub fn Sequence.insert_all(edit self, layer: Size, take ops: List<Op<T, Lane>>) -> List<Id>
     fails Refusal {
+  claim fails == (old ops).any(op => op.lanes.is_empty())
+  claim if fails { identical(self, old self) }
+  claim if succeeds {
+    @has_added_all(old self, result, old ops) and @has_only_changed(old self, [], result)
+  }
+
+  claim if succeeds {
+    every id in result { @went_in_at(old self, id, layer) }
+  }
+
   if ops.any(op => op.lanes.is_empty()) { fail :no_lanes }
   proof @grid.rows_rise()
   @change(Set(), Cut { layer }, ops)
@@ -197,13 +246,25 @@ pub fn Sequence.insert_all(edit self, layer: Size, take ops: List<Op<T, Lane>>) 
 
 // Removes an operation and closes up the gap. Returns none if it had already been removed.
 pub fn Sequence.remove(edit self, id: Id) -> ignorable Op<T, Lane>? {
+  claim (result is not none) == (old self).has(id) and @has_only_changed(old self, [id], [])
+  claim if result is some(op) { (old self).holds(id, op) } else { identical(self, old self) }
+
   slot = try @ops.find(id)
   @grid.change(Set.of([slot]), Cut {}, [])
-  @ops.remove(slot)
+  op = @ops.remove(slot)
+  proof {
+    (old self).ids_follow_slots()
+    @ids_follow_slots()
+  }
+
+  op
 }
 
 // Removes several operations, and then closes up the gaps once.
 pub fn Sequence.remove_all(edit self, ids: [Id]) fails Refusal {
+  claim fails == ids.any(id => not (old self).has(id))
+  claim if succeeds { @has_only_changed(old self, ids, []) } else { identical(self, old self) }
+
   _ = @change(@slots_of(ids), Cut {}, [])
 }
 
@@ -230,6 +291,17 @@ pub fn Sequence.retain<T: Owned, Lane: Key + Copy + Owned, E>(
 // the block's last layer, or earlier if that keeps them ahead of what depends on the block.
 pub fn Sequence.replace(edit self, block: [Id], take ops: List<Op<T, Lane>>) -> List<Id>
     fails Refusal {
+  claim if fails { identical(self, old self) }
+  claim if succeeds {
+    @has_added_all(old self, result, old ops) and @has_only_changed(old self, block, result)
+  }
+
+  claim if succeeds {
+    every new in result {
+      every replaced in block { @stands_in_for(old self, new, replaced) }
+    }
+  }
+
   if block.is_empty() { fail :empty_block }
   if ops.any(op => op.lanes.is_empty()) { fail :no_lanes }
   gone = @slots_of(block)
@@ -237,17 +309,69 @@ pub fn Sequence.replace(edit self, block: [Id], take ops: List<Op<T, Lane>>) -> 
     fail :interrupted_by(@ops.id_at(intruder.slot))
   }
 
-  @change(gone, cut, ops)
+  proof @ids_follow_slots()
+  prove every replaced in block {
+    every id: Id {
+      if @ops.find(id) is some(slot) and not block.has(id) {
+        (if @precedes(id, replaced) { @grid.is_ahead_of(slot, cut) })
+          and if @precedes(replaced, id) { not @grid.is_ahead_of(slot, cut) }
+      }
+    }
+  }
+
+  ids = @change(gone, cut, ops)
+  prove every replaced in block { not @has(replaced) }
+  ids
 }
 
 fn Sequence.change(edit self, gone: Set<Slot>, cut: Cut, take ops: List<Op<T, Lane>>) -> List<Id> {
   proved require every op in ops { not op.lanes.is_empty() }
   proved require @grid.is_cut(cut) and every slot in gone { @ops.is_used(slot) }
+  claim @keeps_order(old self)
+    and @keeps_ids(old self)
+    and @has_added_all(old self, result, old ops)
+  claim every id: Id {
+    @has(id) == (((old @ops).find(id) is some(slot) and not gone.has(slot)) or result.has(id))
+  }
+
+  claim every new in result {
+    every id: Id {
+      if (old @ops).find(id) is some(slot) {
+        if (old @grid).is_ahead_of(slot, cut) {
+          not @precedes(new, id)
+        } else {
+          not @precedes(id, new)
+        }
+      }
+    }
+  }
 
   arrivals = store(edit @ops, ops)
   @grid.change(gone, cut, arrivals)
   ids = arrivals.map(arrival => @ops.id_at(arrival.slot))
   @ops.remove_all(gone)
+  proof {
+    (old self).ids_follow_slots()
+    @ids_follow_slots()
+  }
+
+  prove every i, id in ids {
+    @ops.find(id) == arrivals[i].slot and not (old @grid).has(arrivals[i].slot)
+  }
+
+  prove every id: Id {
+    if (old self).has(id) and @has(id) { @ops.find(id) == (old @ops).find(id) }
+  }
+
+  prove every id: Id {
+    if (old @ops).find(id) is some(slot) { @has(id) == not gone.has(slot) }
+  }
+
+  prove every i, id in ids { @holds(id, (old ops)[i]) and not (old self).has_issued(id) }
+  prove every j in 0..ids.size {
+    every i in 0..j { not @grid.precedes(arrivals[j].slot, arrivals[i].slot) }
+  }
+
   ids
 }
 
@@ -255,29 +379,11 @@ fn store<T: Owned, Lane: Copy + Owned + Equal>(
   edit slots: Slots<Op<T, Lane>>,
   take ops: List<Op<T, Lane>>,
 ) -> List<Arrival<Lane>> {
-  claim result.size == (old ops).size and are_distinct(result)
-  claim every i, arrival in result {
-    not (old slots).is_used(arrival.slot)
-      and identical(slots.get(arrival.slot), some((old ops)[i]))
-      and arrival.lanes == (old ops)[i].lanes
-  }
-
-  claim every slot: Slot {
-    arrives(result, slot) or identical(slots.get(slot), (old slots).get(slot))
-  }
+  claim has_stored(slots, old slots, result, old ops)
 
   var arrivals = List<Arrival<Lane>>()
   for done, op in take ops {
-    invariant arrivals.size == done and are_distinct(arrivals)
-    invariant every i, arrival in arrivals {
-      not (old slots).is_used(arrival.slot)
-        and identical(slots.get(arrival.slot), some((old ops)[i]))
-        and arrival.lanes == (old ops)[i].lanes
-    }
-
-    invariant every slot: Slot {
-      arrives(arrivals, slot) or identical(slots.get(slot), (old slots).get(slot))
-    }
+    invariant has_stored(slots, old slots, arrivals, (old ops)[..done])
 
     lanes = copy op.lanes
     arrivals.push(Arrival { slot: slots.add(op), lanes })
@@ -289,9 +395,114 @@ fn store<T: Owned, Lane: Copy + Owned + Equal>(
 fn Sequence.slot_of(self, id: Id) -> Slot fails Refusal { @ops.find(id) else fail :unknown_id(id) }
 
 fn Sequence.slots_of(self, ids: [Id]) -> Set<Slot> fails Refusal {
+  claim fails == ids.any(id => not @has(id))
+  claim if succeeds {
+    every slot: Slot {
+      result.has(slot) == any id in ids { @ops.find(id) == slot }
+    }
+  }
+
   var found = Set<Slot>()
   for id in ids { found.add(@slot_of(id)) }
   found
 }
 
 fn Sequence.ids_at(self, slots: [Slot]) -> List<Id> { slots.map(slot => @ops.id_at(slot)) }
+
+// The claims above are written in these terms.
+
+// An operation's layer, or -1 if it isn't in the sequence.
+pub spec fn Sequence.level(self, id: Id) -> Int {
+  if @layer_of(id) is some(layer) { layer } else { -1 }
+}
+
+pub spec fn Sequence.holds(self, id: Id, op: Op<T, Lane>) -> Bool {
+  @get(id) is some(own) and identical(own, op)
+}
+
+pub spec fn Sequence.uses(self, id: Id, lane: Lane) -> Bool {
+  @get(id) is some(op) and op.lanes.has(lane)
+}
+
+// Whether two operations share a lane, and the first is in the earlier layer.
+pub spec fn Sequence.precedes(self, a: Id, b: Id) -> Bool {
+  @level(a) < @level(b) and any lane: Lane { @uses(a, lane) and @uses(b, lane) }
+}
+
+pub spec fn Sequence.keeps_order(self, before: Sequence<T, Lane>) -> Bool {
+  every a: Id {
+    every b: Id {
+      if before.precedes(a, b) and @has(a) and @has(b) { @precedes(a, b) }
+    }
+  }
+}
+
+// Whether an id is in use, or ever has been.
+pub spec fn Sequence.has_issued(self, id: Id) -> Bool { @ops.has_issued(id) }
+
+// Whether each id that had been issued finds what it did before, or nothing.
+pub spec fn Sequence.keeps_ids(self, before: Sequence<T, Lane>) -> Bool {
+  every id: Id {
+    if before.has_issued(id) {
+      @has_issued(id) and if @get(id) is some(op) { before.holds(id, op) }
+    }
+  }
+}
+
+// Whether just these operations have gone, and just these have come.
+pub spec fn Sequence.has_only_changed(
+  self,
+  before: Sequence<T, Lane>,
+  removed: [Id],
+  added: [Id],
+) -> Bool {
+  every id: Id {
+    @has(id) == ((before.has(id) and not removed.has(id)) or added.has(id))
+  }
+}
+
+// Whether this is the only operation that has come or gone, and has a new id.
+pub spec fn Sequence.has_added(
+  self,
+  before: Sequence<T, Lane>,
+  id: Id,
+  value: T,
+  lanes: [Lane],
+) -> Bool {
+  @get(id) is some(op)
+    and identical(op.value, value)
+    and op.lanes == lanes
+    and not before.has_issued(id)
+    and @has_only_changed(before, [], [id])
+}
+
+// Whether each of these operations has a new id, and those that share a lane are in this order.
+pub spec fn Sequence.has_added_all(
+  self,
+  before: Sequence<T, Lane>,
+  ids: [Id],
+  ops: [Op<T, Lane>],
+) -> Bool {
+  ids.size == ops.size
+    and (every i, id in ids { @holds(id, ops[i]) and not before.has_issued(id) })
+    and every j in 0..ids.size {
+      every i in 0..j { ids[i] != ids[j] and not @precedes(ids[j], ids[i]) }
+    }
+}
+
+// Whether a new operation follows what was in earlier layers than this one, and precedes the rest.
+pub spec fn Sequence.went_in_at(self, before: Sequence<T, Lane>, new: Id, layer: Int) -> Bool {
+  every id: Id {
+    if before.has(id) {
+      if before.level(id) < layer { not @precedes(new, id) } else { not @precedes(id, new) }
+    }
+  }
+}
+
+// Whether a new operation is on the same side of the others as one that it replaced.
+pub spec fn Sequence.stands_in_for(self, before: Sequence<T, Lane>, new: Id, replaced: Id) -> Bool {
+  every id: Id {
+    not (before.precedes(id, replaced) and @precedes(new, id))
+      and not (before.precedes(replaced, id) and @precedes(id, new))
+  }
+}

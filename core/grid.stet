@@ -121,6 +121,12 @@ pub fn Grid.change(edit self, gone: Set<Slot>, cut: Cut, arrivals: [Arrival<Lane
     }
   }
 
+  claim every a: Slot {
+    every b: Slot {
+      if (old self).precedes(a, b) and not gone.has(a) and not gone.has(b) { @precedes(a, b) }
+    }
+  }
+
   var disturbed = @followers_of(gone)
   @take_out(gone)
   spec emptied = self

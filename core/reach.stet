@@ -58,22 +58,57 @@ pub fn reach<Lane: Key + Copy + Owned>(
 pub fn cut_for<Lane: Key + Copy + Owned>(grid: Grid<Lane>, block: Set<Slot>) -> Cut fails Intruder {
   proved require grid.is_packed()
   claim if succeeds { grid.is_cut(result) }
+  claim if succeeds {
+    every member in block {
+      every slot: Slot {
+        if not block.has(slot) {
+          (if grid.precedes(slot, member) { grid.is_ahead_of(slot, result) })
+            and if grid.precedes(member, slot) { not grid.is_ahead_of(slot, result) }
+        }
+      }
+    }
+  }
 
   var last_layer: Size = 0
   for slot in block { last_layer = max(last_layer, grid.layer(slot)) }
 
   held_back = reach(grid, block, :forward, last_layer)
+  if find_intruder(grid, block, held_back) is some(slot) { fail Intruder { slot } }
+  cut = Cut { layer: last_layer, held_back }
+  proof closed_set_makes_a_cut(grid, cut)
+  proof cut_surrounds_block(grid, cut, block)
+  cut
+}
+
+// Returns a slot outside the block that depends on it, and directly precedes one of its members.
+fn find_intruder<Lane: Key + Copy + Owned>(
+  grid: Grid<Lane>,
+  block: Set<Slot>,
+  dependents: Set<Slot>,
+) -> Slot? {
+  claim if result is none {
+    every slot in block { is_undisturbed(grid, slot, block, dependents) }
+  }
+
   for slot in block {
-    for _, link in grid.rows.links_of(slot) {
-      if link.previous is some(previous) and held_back.has(previous) and not block.has(previous) {
-        fail Intruder { slot: previous }
+    invariant every done in block {
+      _rest.has(done) or is_undisturbed(grid, done, block, dependents)
+    }
+
+    links = grid.rows.links_of(slot)
+    for _, link in links {
+      invariant every lane: Lane {
+        if grid.rows.previous(slot, lane) is some(other) and not _rest.has(lane) {
+          block.has(other) or not dependents.has(other)
+        }
       }
+
+      previous = link.previous else continue
+      if dependents.has(previous) and not block.has(previous) { return previous }
     }
   }
 
-  cut = Cut { layer: last_layer, held_back }
-  proof closed_set_makes_a_cut(grid, cut)
-  cut
+  none
 }
 
 fn neighbor(link: Link, direction: Direction) -> Slot? {
@@ -146,6 +181,66 @@ proof fn closed_set_makes_a_cut<Lane: Key + Copy + Owned>(grid: Grid<Lane>, cut:
     prove every j in 0..row.size {
       every i in 0..j {
         if grid.is_ahead_of(row[j], cut) { grid.is_ahead_of(row[i], cut) }
+      }
+    }
+  }
+}
+
+spec fn is_undisturbed<Lane: Key + Copy + Owned>(
+  grid: Grid<Lane>,
+  slot: Slot,
+  block: Set<Slot>,
+  dependents: Set<Slot>,
+) -> Bool {
+  every lane: Lane {
+    if grid.rows.previous(slot, lane) is some(other) {
+      block.has(other) or not dependents.has(other)
+    }
+  }
+}
+
+proof fn cut_surrounds_block<Lane: Key + Copy + Owned>(
+  grid: Grid<Lane>,
+  cut: Cut,
+  block: Set<Slot>,
+) {
+  require grid.is_packed() and grid.is_cut(cut)
+  require every member in block {
+    grid.level(member) <= cut.layer
+      and cut.held_back.has(member)
+      and is_undisturbed(grid, member, block, cut.held_back)
+  }
+
+  claim every member in block {
+    every slot: Slot {
+      if grid.precedes(member, slot) { not grid.is_ahead_of(slot, cut) }
+    }
+  }
+
+  claim every member in block {
+    every slot: Slot {
+      if grid.precedes(slot, member) { block.has(slot) or grid.is_ahead_of(slot, cut) }
+    }
+  }
+
+  grid.rows_rise()
+  prove every lane: Lane {
+    row = grid.rows.row(lane)
+    every j in 0..row.size {
+      every i in 0..j {
+        if block.has(row[j]) { block.has(row[i]) or grid.is_ahead_of(row[i], cut) }
+      }
+    }
+  } by {
+    row = grid.rows.row(lane)
+    prove every j in 1..row.size { grid.rows.previous(row[j], lane) == row[j - 1] }
+    prove every j in 1..row.size {
+      if block.has(row[j]) { block.has(row[j - 1]) or grid.is_ahead_of(row[j - 1], cut) }
+    }
+
+    prove every j in 0..row.size {
+      every i in 0..j {
+        if block.has(row[j]) { block.has(row[i]) or grid.is_ahead_of(row[i], cut) }
       }
     }
   }

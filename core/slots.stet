@@ -69,15 +69,18 @@ pub fn Slots.remove(edit self, slot: Slot) -> T {
 
 pub fn Slots.remove_all(edit self, gone: Set<Slot>) {
   claim every slot: Slot {
-    if gone.has(slot) { not @is_used(slot) } else { identical(@get(slot), (old self).get(slot)) }
+    if gone.has(slot) { not @is_used(slot) } else { @keeps(old self, slot) }
   }
 
+  claim @is_no_older_than(old self)
+
   for slot in gone {
+    invariant @is_no_older_than(old self)
     invariant every other: Slot {
       if gone.has(other) and not _rest.has(other) {
         not @is_used(other)
       } else {
-        identical(@get(other), (old self).get(other))
+        @keeps(old self, other)
       }
     }
 
@@ -94,9 +97,20 @@ pub spec fn Slots.is_used(self, slot: Slot) -> Bool { @get(slot) is not none }
 // Whether this id is too old to be given to another value.
 pub spec fn Slots.has_issued(self, id: Id) -> Bool { id.serial < @next_serial }
 
-pub spec fn Slots.only_changed(self, before: Slots<T>, slot: Slot) -> Bool {
+// Whether the ids that had been issued still count as issued.
+pub spec fn Slots.is_no_older_than(self, before: Slots<T>) -> Bool {
   @next_serial >= before.next_serial
-    and @entries.size >= before.entries.size
-    and (every other in before.entries.size..@entries.size { other == slot })
-    and every other, entry in before.entries { other == slot or identical(@entries[other], entry) }
+}
+
+pub spec fn Slots.id_in(self, slot: Slot) -> Id? {
+  if @is_used(slot) { @id_at(slot) } else { none }
+}
+
+// Whether a slot has the same value as before, under the same id.
+pub spec fn Slots.keeps(self, before: Slots<T>, slot: Slot) -> Bool {
+  identical(@get(slot), before.get(slot)) and @id_in(slot) == before.id_in(slot)
+}
+
+pub spec fn Slots.only_changed(self, before: Slots<T>, slot: Slot) -> Bool {
+  @is_no_older_than(before) and every other: Slot { other == slot or @keeps(before, other) }
 }
