@@ -29,3 +29,33 @@ spec fn has_stored<T: Owned, Lane: Copy + Owned + Equal>(
         and arrival.lanes == ops[i].lanes
     }
 }
+
+pub proof fn Sequence.is_packed(self) {
+  claim every a: Id {
+    every b: Id {
+      every lane: Lane {
+        if a != b and @uses(a, lane) and @uses(b, lane) { @level(a) != @level(b) }
+      }
+    }
+  }
+
+  claim every id: Id {
+    if @has(id) {
+      @level(id) == 0 or any other: Id { @precedes(other, id) and @level(other) == @level(id) - 1 }
+    }
+  }
+
+  @grid.rows_rise()
+  @ids_follow_slots()
+  prove every id: Id {
+    if @ops.find(id) is some(slot) {
+      every lane: Lane {
+        if @grid.rows.previous(slot, lane) is some(other) {
+          @ops.is_used(other)
+            and @precedes(@ops.id_at(other), id)
+            and @level(@ops.id_at(other)) == @grid.level(other)
+        }
+      }
+    }
+  }
+}

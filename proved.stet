@@ -1,0 +1,107 @@
+// The laws of the package, in terms of what its users can call. This file is only here for its
+// proofs, and users can't import it.
+import ./lanepack { Id, Op, Sequence }
+
+type Numbers = Sequence<Int, Int>
+
+// No layer uses a lane twice. Like the next law, this holds of every Sequence, however it was made.
+pub proof fn no_layer_uses_a_lane_twice(sequence: Numbers, a: Id, b: Id, lane: Int) {
+  require a != b and sequence.uses(a, lane) and sequence.uses(b, lane)
+  claim sequence.layer_of(a) != sequence.layer_of(b)
+
+  sequence.is_packed()
+}
+
+// An operation is in the first layer, or shares a lane with one in the layer just before its own.
+pub proof fn no_operation_could_be_earlier(sequence: Numbers, id: Id) {
+  require sequence.has(id)
+  claim sequence.layer_of(id) is some(layer)
+    and (layer == 0 or any other: Id {
+      sequence.precedes(other, id) and sequence.layer_of(other) == layer - 1
+    })
+
+  sequence.is_packed()
+}
+
+// Swapping two neighbors that share no lane leaves every operation in the layer that it had.
+pub fn swap_is_harmless(ops: [Op<Int, Int>], at: Size) -> ProofOnly<Bool> {
+  require at + 1 < ops.size
+  proved require not share_a_lane(ops[at], ops[at + 1])
+  claim if succeeds { result }
+
+  var swapped = copy ops
+  swapped.swap(at, at + 1)
+  (layers, swapped_layers) = (layers_after_appending(ops), layers_after_appending(swapped))
+  proof packings_agree(ops, layers, swapped, swapped_layers, at)
+  proof_only(every i in 0..ops.size { layers[i] == swapped_layers[partner(i, at)] })
+}
+
+// Appends operations to an empty sequence, and then reads the layer of each.
+fn layers_after_appending(ops: [Op<Int, Int>]) -> List<Int> {
+  claim fails == ops.any(op => op.lanes.is_empty())
+  claim if succeeds { is_packing(ops, result) }
+
+  var sequence = Numbers.new(), ids = List<Id>()
+  for done, op in ops {
+    invariant ids.size == done and every i in 0..done { not ops[i].lanes.is_empty() }
+    invariant every i, id in ids { sequence.get(id) is some(own) and own.lanes == ops[i].lanes }
+    invariant every id: Id { sequence.has(id) == ids.has(id) }
+    invariant every j in 0..done {
+      every i in 0..j {
+        if share_a_lane(ops[i], ops[j]) { sequence.level(ids[i]) < sequence.level(ids[j]) }
+      }
+    }
+
+    id = sequence.append(op.value, op.lanes)
+    proof sequence.is_packed()
+    ids.push(id)
+  }
+
+  proof sequence.is_packed()
+  prove every j in 0..ops.size {
+    sequence.level(ids[j]) == 0 or any i in 0..j {
+      share_a_lane(ops[i], ops[j]) and sequence.level(ids[i]) == sequence.level(ids[j]) - 1
+    }
+  }
+
+  ids.map(id => Int(sequence.layer_of(id) else panic("nothing was removed")))
+}
+
+spec fn share_a_lane(a: Op<Int, Int>, b: Op<Int, Int>) -> Bool {
+  any lane in a.lanes { b.lanes.has(lane) }
+}
+
+// Whether each operation has the earliest layer that those before it in the list allow.
+spec fn is_packing(ops: [Op<Int, Int>], layers: [Int]) -> Bool {
+  layers.size == ops.size and every j in 0..ops.size {
+    layers[j] >= 0
+      and (every i in 0..j {
+        if share_a_lane(ops[i], ops[j]) { layers[i] < layers[j] }
+      })
+      and (layers[j] == 0
+        or any i in 0..j { share_a_lane(ops[i], ops[j]) and layers[i] == layers[j] - 1 })
+  }
+}
+
+// Where an item goes when those at `at` and `at + 1` are swapped.
+spec fn partner(i: Int, at: Int) -> Int {
+  if i == at { at + 1 } else if i == at + 1 { at } else { i }
+}
+
+proof fn packings_agree(
+  ops: [Op<Int, Int>],
+  layers: [Int],
+  swapped: [Op<Int, Int>],
+  swapped_layers: [Int],
+  at: Int,
+) {
+  require 0 <= at < ops.size - 1 and not share_a_lane(ops[at], ops[at + 1])
+  require swapped.size == ops.size and every i in 0..ops.size { swapped[partner(i, at)] == ops[i] }
+  require is_packing(ops, layers) and is_packing(swapped, swapped_layers)
+  claim every i in 0..ops.size { layers[i] == swapped_layers[partner(i, at)] }
+
+  prove not share_a_lane(ops[at + 1], ops[at])
+  prove every i in 0..ops.size { swapped[i] == ops[partner(i, at)] }
+  prove every j in 0..ops.size { layers[j] <= swapped_layers[partner(j, at)] }
+  prove every j in 0..ops.size { swapped_layers[j] <= layers[partner(j, at)] }
+}
