@@ -8,7 +8,7 @@ pub module
 part proofs/sequence
 
 import ./core/grid { Arrival, Cut, Grid, are_distinct, arrives }
-import ./core/reach { Direction }
+import ./core/reach
 import ./core/slots { Slot, Slots }
 
 // Refers to one operation, wherever it moves, until it's removed. Nothing ties an id to its
@@ -86,7 +86,11 @@ pub fn Sequence.get(self, id: Id) -> read Op<T, Lane>? { @ops.value_at(try @ops.
 pub fn Sequence.layer_of(self, id: Id) -> Size? { @grid.layers.layer_of(try @ops.find(id)) }
 
 // Returns a layer's operations, in no particular order. A layer that doesn't exist has none.
-pub fn Sequence.layer(self, layer: Int) -> List<Id> { @ids_at(@grid.layers.members_of(layer)) }
+pub fn Sequence.layer(self, layer: Int) -> List<Id> {
+  claim every id: Id { result.has(id) == (@has(id) and @level(id) == layer) }
+
+  @ids_at(@grid.layers.members_of(layer))
+}
 
 // Returns every operation, layer by layer, so each comes after all that it depends on.
 pub fn Sequence.ids(self) -> List<Id> {
@@ -107,18 +111,30 @@ pub fn Sequence.layers<T: Owned + Copy, Lane: Key + Copy + Owned + Ordered>(
 }
 
 // Returns the operation that occupies a lane in a layer.
-pub fn Sequence.at(self, layer: Int, lane: Lane) -> Id? { @ops.id_at(try @grid.at(layer, lane)) }
+pub fn Sequence.at(self, layer: Int, lane: Lane) -> Id? {
+  claim every id: Id { (result == id) == (@uses(id, lane) and @level(id) == layer) }
+
+  @ops.id_at(try @grid.at(layer, lane))
+}
 
 // Returns the lanes that some operation uses, in no particular order.
 pub fn Sequence.lanes(self) -> List<Lane> { @grid.rows.lanes() }
 
 // Returns the operations that use a lane, in order.
-pub fn Sequence.lane(self, lane: Lane) -> List<Id> { @ids_at(@grid.rows.row(lane)) }
+pub fn Sequence.lane(self, lane: Lane) -> List<Id> {
+  claim every id: Id { result.has(id) == @uses(id, lane) }
+  claim every i in 1..result.size { @level(result[i - 1]) < @level(result[i]) }
+
+  proof @grid.rows_rise()
+  @ids_at(@grid.rows.row(lane))
+}
 
 pub fn Sequence.lane_size(self, lane: Lane) -> Size { @grid.rows.row(lane).size }
 
 // Returns the operation at a position within a lane, counting from 0.
 pub fn Sequence.nth(self, lane: Lane, position: Int) -> Id? {
+  claim result == @lane(lane).get(position)
+
   @ops.id_at(try @grid.rows.row(lane).get(position))
 }
 
@@ -128,6 +144,8 @@ pub fn Sequence.last(self, lane: Lane) -> Id? { @nth(lane, @lane_size(lane) - 1)
 
 // Returns an operation's position within a lane, or none if it isn't on that lane.
 pub fn Sequence.position(self, id: Id, lane: Lane) -> Size? {
+  claim if result is some(position) { @nth(lane, position) == id } else { not @uses(id, lane) }
+
   slot = try @ops.find(id)
   proof @grid.rows_rise()
   if @grid.rows.uses(slot, lane) { @grid.count_before(@grid.layer(slot), lane) } else { none }
@@ -136,22 +154,45 @@ pub fn Sequence.position(self, id: Id, lane: Lane) -> Size? {
 // Returns the lane's first operation that's in a later layer than this one, which needn't use the
 // lane. A removed id is refused, so that a walk can't mistake it for the end of the lane.
 pub fn Sequence.next(self, id: Id, lane: Lane) -> Id? fails Refusal {
+  claim fails == not @has(id)
+  claim if succeeds and result is some(next) { @uses(next, lane) and @level(next) > @level(id) }
+  claim every other: Id {
+    if succeeds and @uses(other, lane) and @level(other) > @level(id) {
+      result is some(next) and @level(next) <= @level(other)
+    }
+  }
+
   @ops.id_at(try @grid.next(@slot_of(id), lane))
 }
 
 // Returns the lane's last operation that's in an earlier layer than this one.
 pub fn Sequence.previous(self, id: Id, lane: Lane) -> Id? fails Refusal {
+  claim fails == not @has(id)
+  claim if succeeds and result is some(previous) {
+    @uses(previous, lane) and @level(previous) < @level(id)
+  }
+
+  claim every other: Id {
+    if succeeds and @uses(other, lane) and @level(other) < @level(id) {
+      result is some(previous) and @level(previous) >= @level(other)
+    }
+  }
+
   @ops.id_at(try @grid.previous(@slot_of(id), lane))
 }
 
 // Returns all that an operation depends on, directly or not, layer by layer.
 pub fn Sequence.dependencies(self, id: Id) -> List<Id> fails Refusal {
-  @ids_at(@reached_from(@slot_of(id), :backward))
+  claim fails == not @has(id)
+  claim if succeeds { @are_dependencies(result, id) }
+
+  proof @ids_follow_slots()
+  @ids_at(reach.reached_from(@grid, @slot_of(id), :backward))
 }
 
 // Returns all that depends on an operation, directly or not, layer by layer.
 pub fn Sequence.dependents(self, id: Id) -> List<Id> fails Refusal {
-  @ids_at(@reached_from(@slot_of(id), :forward))
+  @ids_at(reach.reached_from(@grid, @slot_of(id), :forward))
 }
 
 // Copies an operation and all that it depends on into a new sequence, where each has the layer that
@@ -162,13 +203,6 @@ pub fn Sequence.extract<T: Owned + Copy, Lane: Key + Copy + Owned>(
 ) -> Sequence<T, Lane> fails Refusal {
   ids = @dependencies(id) + [id]
   Sequence.of(ids.map(each => copy @ops.value_at(@slot_of(each))))
-}
-
-fn Sequence.reached_from(self, slot: Slot, direction: Direction) -> List<Slot> {
-  var found = reach.reach(@grid, Set.of([slot]), direction, @depth()).keys()
-  found.retain(other => other != slot)
-  found.sort_by_int(other => @grid.layer(other))
-  found
 }
 
 // Adds an operation after everything that shares a lane with it.
@@ -407,7 +441,15 @@ fn Sequence.slots_of(self, ids: [Id]) -> Set<Slot> fails Refusal {
   found
 }
 
-fn Sequence.ids_at(self, slots: [Slot]) -> List<Id> { slots.map(slot => @ops.id_at(slot)) }
+fn Sequence.ids_at(self, slots: [Slot]) -> List<Id> {
+  proved require every slot in slots { @ops.is_used(slot) }
+  claim result.size == slots.size and every i, id in result { @ops.find(id) == slots[i] }
+  claim every id: Id {
+    result.has(id) == (@ops.find(id) is some(slot) and slots.has(slot))
+  }
+
+  slots.map(slot => @ops.id_at(slot))
+}
 
 // The claims above are written in these terms.
 
@@ -504,5 +546,13 @@ pub spec fn Sequence.stands_in_for(self, before: Sequence<T, Lane>, new: Id, rep
   every id: Id {
     not (before.precedes(id, replaced) and @precedes(new, id))
       and not (before.precedes(replaced, id) and @precedes(id, new))
+  }
+}
+
+// Whether these are all that precede an operation or one another, and each of them does precede
+// one.
+pub spec fn Sequence.are_dependencies(self, ids: [Id], id: Id) -> Bool {
+  every a: Id {
+    ids.has(a) == any b: Id { (b == id or ids.has(b)) and @precedes(a, b) }
   }
 }

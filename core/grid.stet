@@ -38,6 +38,9 @@ pub fn Grid.count_before(self, layer: Int, lane: Lane) -> Size {
 
 pub fn Grid.at(self, layer: Int, lane: Lane) -> Slot? {
   proved require @is_packed()
+  claim every slot: Slot {
+    (result == slot) == (@rows.uses(slot, lane) and @level(slot) == layer)
+  }
 
   proof @rows_rise()
   slot = try @rows.row(lane).get(@count_before(layer, lane))
@@ -47,6 +50,10 @@ pub fn Grid.at(self, layer: Int, lane: Lane) -> Slot? {
 // Returns the lane's first slot that's in a later layer than this one, which needn't use the lane.
 pub fn Grid.next(self, slot: Slot, lane: Lane) -> Slot? {
   proved require @is_packed()
+  claim if result is some(next) { @rows.uses(next, lane) and @level(next) > @level(slot) }
+  claim every other in @rows.row(lane) {
+    @level(other) <= @level(slot) or (result is some(next) and @level(next) <= @level(other))
+  }
 
   proof @rows_rise()
   if @rows.link(slot, lane) is some(link) { return link.next }
@@ -55,6 +62,14 @@ pub fn Grid.next(self, slot: Slot, lane: Lane) -> Slot? {
 
 pub fn Grid.previous(self, slot: Slot, lane: Lane) -> Slot? {
   proved require @is_packed()
+  claim if result is some(previous) {
+    @rows.uses(previous, lane) and @level(previous) < @level(slot)
+  }
+
+  claim every other in @rows.row(lane) {
+    @level(other) >= @level(slot)
+      or (result is some(previous) and @level(previous) >= @level(other))
+  }
 
   proof @rows_rise()
   if @rows.link(slot, lane) is some(link) { return link.previous }

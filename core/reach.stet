@@ -1,4 +1,6 @@
 // Follows a grid's links, to find what some slots depend on or what depends on them.
+part proofs/reach
+
 import ./grid { Cut, Grid }
 import ./rows { Link }
 import ./slots { Slot }
@@ -8,8 +10,33 @@ pub type Direction = backward | forward
 // A slot outside a block that has to come after one part of it, and before another.
 pub data Intruder { slot: Slot }
 
+// Returns the other slots that can be reached from this one, layer by layer.
+pub fn reached_from<Lane: Key + Copy + Owned>(
+  grid: Grid<Lane>,
+  slot: Slot,
+  direction: Direction,
+) -> List<Slot> {
+  proved require grid.is_packed()
+  claim every other in result { grid.has(other) }
+  claim if direction is :backward {
+    every a: Slot {
+      result.has(a) == any b: Slot { (b == slot or result.has(b)) and grid.precedes(a, b) }
+    }
+  }
+
+  found = reach(grid, Set.of([slot]), direction, grid.layers.depth())
+  proof grid.rows.links_are_mutual()
+  proof if direction is :backward { ancestors_are_exact(grid, found, slot) }
+  proof { all_are_placed(grid, found, slot, direction) }
+  var others = found.keys()
+  others.retain(other => other != slot)
+  others.sort_by_int(other => grid.layer(other))
+  prove every other: Slot { others.has(other) == (other != slot and found.has(other)) }
+  others
+}
+
 // Returns the starting slots, and all that can be reached from them in the first `depth` layers.
-pub fn reach<Lane: Key + Copy + Owned>(
+fn reach<Lane: Key + Copy + Owned>(
   grid: Grid<Lane>,
   start: Set<Slot>,
   direction: Direction,
@@ -115,133 +142,5 @@ fn neighbor(link: Link, direction: Direction) -> Slot? {
   match direction {
     :backward => link.previous
     :forward => link.next
-  }
-}
-
-spec fn step<Lane: Key + Copy + Owned>(
-  grid: Grid<Lane>,
-  slot: Slot,
-  lane: Lane,
-  direction: Direction,
-) -> Slot? {
-  match direction {
-    :backward => grid.rows.previous(slot, lane)
-    :forward => grid.rows.next(slot, lane)
-  }
-}
-
-spec fn leads_to<Lane: Key + Copy + Owned>(
-  grid: Grid<Lane>,
-  slot: Slot,
-  other: Slot,
-  direction: Direction,
-) -> Bool {
-  any lane: Lane { step(grid, slot, lane, direction) == other }
-}
-
-spec fn is_led_to<Lane: Key + Copy + Owned>(
-  grid: Grid<Lane>,
-  found: Set<Slot>,
-  slot: Slot,
-  direction: Direction,
-) -> Bool {
-  any other: Slot { found.has(other) and leads_to(grid, other, slot, direction) }
-}
-
-spec fn has_neighbors<Lane: Key + Copy + Owned>(
-  grid: Grid<Lane>,
-  found: Set<Slot>,
-  slot: Slot,
-  direction: Direction,
-  depth: Int,
-) -> Bool {
-  every lane: Lane {
-    if step(grid, slot, lane, direction) is some(other) and grid.level(other) < depth {
-      found.has(other)
-    }
-  }
-}
-
-proof fn closed_set_makes_a_cut<Lane: Key + Copy + Owned>(grid: Grid<Lane>, cut: Cut) {
-  require grid.is_packed()
-  require every slot in cut.held_back {
-    has_neighbors(grid, cut.held_back, slot, :forward, cut.layer)
-  }
-
-  claim grid.is_cut(cut)
-
-  grid.rows_rise()
-  prove every lane: Lane { grid.is_cut_on(lane, cut) } by {
-    row = grid.rows.row(lane)
-    prove every j in 1..row.size { grid.rows.next(row[j - 1], lane) == row[j] }
-    prove every j in 1..row.size {
-      if grid.is_ahead_of(row[j], cut) { grid.is_ahead_of(row[j - 1], cut) }
-    }
-
-    prove every j in 0..row.size {
-      every i in 0..j {
-        if grid.is_ahead_of(row[j], cut) { grid.is_ahead_of(row[i], cut) }
-      }
-    }
-  }
-}
-
-spec fn is_undisturbed<Lane: Key + Copy + Owned>(
-  grid: Grid<Lane>,
-  slot: Slot,
-  block: Set<Slot>,
-  dependents: Set<Slot>,
-) -> Bool {
-  every lane: Lane {
-    if grid.rows.previous(slot, lane) is some(other) {
-      block.has(other) or not dependents.has(other)
-    }
-  }
-}
-
-proof fn cut_surrounds_block<Lane: Key + Copy + Owned>(
-  grid: Grid<Lane>,
-  cut: Cut,
-  block: Set<Slot>,
-) {
-  require grid.is_packed() and grid.is_cut(cut)
-  require every member in block {
-    grid.level(member) <= cut.layer
-      and cut.held_back.has(member)
-      and is_undisturbed(grid, member, block, cut.held_back)
-  }
-
-  claim every member in block {
-    every slot: Slot {
-      if grid.precedes(member, slot) { not grid.is_ahead_of(slot, cut) }
-    }
-  }
-
-  claim every member in block {
-    every slot: Slot {
-      if grid.precedes(slot, member) { block.has(slot) or grid.is_ahead_of(slot, cut) }
-    }
-  }
-
-  grid.rows_rise()
-  prove every lane: Lane {
-    row = grid.rows.row(lane)
-    every j in 0..row.size {
-      every i in 0..j {
-        if block.has(row[j]) { block.has(row[i]) or grid.is_ahead_of(row[i], cut) }
-      }
-    }
-  } by {
-    row = grid.rows.row(lane)
-    prove every j in 1..row.size { grid.rows.previous(row[j], lane) == row[j - 1] }
-    prove every j in 1..row.size {
-      if block.has(row[j]) { block.has(row[j - 1]) or grid.is_ahead_of(row[j - 1], cut) }
-    }
-
-    prove every j in 0..row.size {
-      every i in 0..j {
-        if block.has(row[j]) { block.has(row[i]) or grid.is_ahead_of(row[i], cut) }
-      }
-    }
   }
 }
