@@ -5,7 +5,7 @@
 
 pub module
 
-part proofs/sequence
+part terms, proofs/sequence
 
 import ./core/grid { Arrival, Cut, Grid, are_distinct, arrives }
 import ./core/reach
@@ -449,110 +449,4 @@ fn Sequence.ids_at(self, slots: [Slot]) -> List<Id> {
   }
 
   slots.map(slot => @ops.id_at(slot))
-}
-
-// The claims above are written in these terms.
-
-// An operation's layer, or -1 if it isn't in the sequence.
-pub spec fn Sequence.level(self, id: Id) -> Int {
-  if @layer_of(id) is some(layer) { layer } else { -1 }
-}
-
-pub spec fn Sequence.holds(self, id: Id, op: Op<T, Lane>) -> Bool {
-  @get(id) is some(own) and identical(own, op)
-}
-
-pub spec fn Sequence.uses(self, id: Id, lane: Lane) -> Bool {
-  @get(id) is some(op) and op.lanes.has(lane)
-}
-
-// Whether two operations share a lane, and the first is in the earlier layer.
-pub spec fn Sequence.precedes(self, a: Id, b: Id) -> Bool {
-  @level(a) < @level(b) and any lane: Lane { @uses(a, lane) and @uses(b, lane) }
-}
-
-pub spec fn Sequence.keeps_order(self, before: Sequence<T, Lane>) -> Bool {
-  every a: Id {
-    every b: Id {
-      if before.precedes(a, b) and @has(a) and @has(b) { @precedes(a, b) }
-    }
-  }
-}
-
-// Whether an id is in use, or ever has been.
-pub spec fn Sequence.has_issued(self, id: Id) -> Bool { @ops.has_issued(id) }
-
-// Whether each id that had been issued finds what it did before, or nothing.
-pub spec fn Sequence.keeps_ids(self, before: Sequence<T, Lane>) -> Bool {
-  every id: Id {
-    if before.has_issued(id) {
-      @has_issued(id) and if @get(id) is some(op) { before.holds(id, op) }
-    }
-  }
-}
-
-// Whether just these operations have gone, and just these have come.
-pub spec fn Sequence.has_only_changed(
-  self,
-  before: Sequence<T, Lane>,
-  removed: [Id],
-  added: [Id],
-) -> Bool {
-  every id: Id {
-    @has(id) == ((before.has(id) and not removed.has(id)) or added.has(id))
-  }
-}
-
-// Whether this is the only operation that has come or gone, and has a new id.
-pub spec fn Sequence.has_added(
-  self,
-  before: Sequence<T, Lane>,
-  id: Id,
-  value: T,
-  lanes: [Lane],
-) -> Bool {
-  @get(id) is some(op)
-    and identical(op.value, value)
-    and op.lanes == lanes
-    and not before.has_issued(id)
-    and @has_only_changed(before, [], [id])
-}
-
-// Whether each of these operations has a new id, and those that share a lane are in this order.
-pub spec fn Sequence.has_added_all(
-  self,
-  before: Sequence<T, Lane>,
-  ids: [Id],
-  ops: [Op<T, Lane>],
-) -> Bool {
-  ids.size == ops.size
-    and (every i, id in ids { @holds(id, ops[i]) and not before.has_issued(id) })
-    and every j in 0..ids.size {
-      every i in 0..j { ids[i] != ids[j] and not @precedes(ids[j], ids[i]) }
-    }
-}
-
-// Whether a new operation follows what was in earlier layers than this one, and precedes the rest.
-pub spec fn Sequence.went_in_at(self, before: Sequence<T, Lane>, new: Id, layer: Int) -> Bool {
-  every id: Id {
-    if before.has(id) {
-      if before.level(id) < layer { not @precedes(new, id) } else { not @precedes(id, new) }
-    }
-  }
-}
-
-// Whether a new operation is on the same side of the others as one that it replaced.
-pub spec fn Sequence.stands_in_for(self, before: Sequence<T, Lane>, new: Id, replaced: Id) -> Bool {
-  every id: Id {
-    not (before.precedes(id, replaced) and @precedes(new, id))
-      and not (before.precedes(replaced, id) and @precedes(id, new))
-  }
-}
-
-// Whether these are all that precede an operation or one another, and each of them does precede
-// one.
-pub spec fn Sequence.are_dependencies(self, ids: [Id], id: Id) -> Bool {
-  every a: Id {
-    ids.has(a) == any b: Id { (b == id or ids.has(b)) and @precedes(a, b) }
-  }
 }
