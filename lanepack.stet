@@ -220,7 +220,9 @@ pub fn Sequence.append(edit self, take value: T, lanes: [Lane]) -> Id fails Refu
   if lanes.is_empty() { fail :no_lanes }
   slot = @ops.add(Op { value, lanes: copy lanes })
   @grid.append(slot, lanes)
-  proof @grid.rows_rise()
+
+  // Without this, the proof that nothing follows the new operation takes a long search.
+  proof @ids_follow_slots()
   @ops.id_at(slot)
 }
 
@@ -416,9 +418,7 @@ fn store<T: Owned, Lane: Copy + Owned + Equal>(
   claim has_stored(slots, old slots, result, old ops)
 
   var arrivals = List<Arrival<Lane>>()
-  for done, op in take ops {
-    invariant has_stored(slots, old slots, arrivals, (old ops)[..done])
-
+  for op in take ops {
     lanes = copy op.lanes
     arrivals.push(Arrival { slot: slots.add(op), lanes })
   }

@@ -79,14 +79,13 @@ pub fn Grid.previous(self, slot: Slot, lane: Lane) -> Slot? {
 // Puts a new slot at the end of each of its lanes. Nothing follows it, so nothing else moves.
 pub fn Grid.append(edit self, slot: Slot, lanes: [Lane]) {
   proved require @is_packed() and not @has(slot)
-  claim @is_packed() and @has(slot)
+  claim @is_packed() and @has(slot) and every other: Slot { not @precedes(slot, other) }
   claim every other: Slot { other == slot or @level(other) == (old self).level(other) }
   claim every lane: Lane {
     @rows.row(lane) == (old @rows).row(lane) + if lanes.has(lane) { [slot] } else { [] }
   }
 
   for done, lane in lanes {
-    invariant identical(@layers, old @layers)
     invariant every other: Lane {
       @rows.row(other)
         == (old @rows).row(other) + if lanes[..done].has(other) { [slot] } else { [] }
@@ -99,6 +98,7 @@ pub fn Grid.append(edit self, slot: Slot, lanes: [Lane]) {
   }
 
   @settle(slot)
+  proof @rows_rise()
 }
 
 // Gives a new slot its layer, once its predecessors have theirs.
@@ -144,17 +144,10 @@ pub fn Grid.change(edit self, gone: Set<Slot>, cut: Cut, arrivals: [Arrival<Lane
 
   var disturbed = @followers_of(gone)
   @take_out(gone)
-  spec emptied = self
   prove @is_cut(cut)
   disturbed.append(@put_in(cut, arrivals))
-  spec filled = self
   @repack(disturbed)
   proof @rows_rise()
-  prove every a: Slot {
-    every b: Slot {
-      if @precedes(a, b) { emptied.may_precede(a, b, cut, arrivals) }
-    }
-  }
 }
 
 // Adds slots to their rows and layers. Returns those that follow them, which haven't made room yet.
@@ -180,7 +173,6 @@ fn Grid.put_in(edit self, cut: Cut, arrivals: [Arrival<Lane>]) -> List<Slot> {
   }
 
   for done, arrival in arrivals {
-    invariant identical(@rows, linked.rows)
     invariant every slot: Slot {
       arrives(arrivals[..done], slot) or @level(slot) == linked.level(slot)
     }
@@ -408,8 +400,6 @@ fn Grid.repack(edit self, disturbed: [Slot]) {
   }
 
   while next_turn(edit pending) is some(slot) {
-    invariant identical(@rows, old @rows)
-    invariant every other: Slot { @has(other) == (old self).has(other) }
     invariant every other: Slot { @is_settled(other) or is_queued(pending, other) }
     invariant if latest is some(other) { @is_settled(other) }
 

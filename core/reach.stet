@@ -25,7 +25,6 @@ pub fn reached_from<Lane: Key + Copy + Owned>(
   }
 
   found = reach(grid, Set.of([slot]), direction, grid.layers.depth())
-  proof grid.rows.links_are_mutual()
   proof if direction is :backward { ancestors_are_exact(grid, found, slot) }
   proof { all_are_placed(grid, found, slot, direction) }
   var others = found.keys()
@@ -118,10 +117,6 @@ fn find_intruder<Lane: Key + Copy + Owned>(
   }
 
   for slot in block {
-    invariant every done in block {
-      _rest.has(done) or is_undisturbed(grid, done, block, dependents)
-    }
-
     links = grid.rows.links_of(slot)
     for _, link in links {
       invariant every lane: Lane {

@@ -55,14 +55,6 @@ fn Rows.splice(edit self, lane: Lane, start: Size, end: Size, take run: List<Slo
   edit row = @rows.get_or_insert(lane, [])
   splice_row(edit row, edit @links, lane, start, end, run)
   if row.is_empty() { @rows.swap_remove(lane) }
-  prove is_linked(row_in(@rows, lane), @links, lane)
-  prove every other: Lane {
-    other == lane or row_in(@rows, other) == row_in(old @rows, other)
-  }
-
-  prove every other: Lane { is_linked(row_in(@rows, other), @links, other) } by {
-    if other != lane { prove is_linked(row_in(old @rows, other), old @links, other) }
-  }
 }
 
 // Puts a run of slots into a lane's row, ahead of the one that's at this position.
@@ -81,14 +73,7 @@ pub fn Rows.insert(edit self, lane: Lane, at: Size, take run: List<Slot>) {
       or @previous(slot, lane) == (old self).previous(slot, lane)
   }
 
-  spec row = @row(lane)
-  spec added = run.size
   @splice(lane, at, at, run)
-  prove every i, slot in row {
-    @row(lane)[if i < at { i } else { i + added }] == slot
-  }
-
-  prove every i, slot in row { i == at or @previous(slot, lane) == row.get(i - 1) }
 }
 
 // Takes the slots that are gone out of a lane's row. They all have to be in its part `start..end`.
@@ -132,12 +117,8 @@ fn splice_row<Lane: Key + Copy + Owned>(
   run_end = start + run.size
   unlink(edit links, lane, row[start..end])
   row.replace_range(start, end, run)
-  prove every at in 0..start { row[at] == (old row)[at] }
-  prove every at in run_end..row.size { row[at] == (old row)[at - run_end + end] }
   prove every at in 0..start - 1 { link_in(links, row[at], lane) == link_at(row, at) }
   prove every at in run_end + 1..row.size { link_in(links, row[at], lane) == link_at(row, at) }
-  prove every at in end..old row.size { (old row)[at] == row[at - end + run_end] }
-  prove every slot: Slot { link_in(links, slot, lane) is none or row.has(slot) }
 
   // The slots on either side of the run have a new neighbor too.
   relink(edit links, lane, row, max(start - 1, 0), min(run_end + 1, row.size))

@@ -74,18 +74,7 @@ pub fn Slots.remove_all(edit self, gone: Set<Slot>) {
 
   claim @is_no_older_than(old self)
 
-  for slot in gone {
-    invariant @is_no_older_than(old self)
-    invariant every other: Slot {
-      if gone.has(other) and not _rest.has(other) {
-        not @is_used(other)
-      } else {
-        @keeps(old self, other)
-      }
-    }
-
-    _ = @remove(slot)
-  }
+  for slot in gone { _ = @remove(slot) }
 }
 
 pub spec fn Slots.get(self, slot: Slot) -> T? {

@@ -158,12 +158,6 @@ proof fn ancestors_are_exact<Lane: Key + Copy + Owned>(
     prove every j in 1..row.size {
       if found.has(row[j]) { found.has(row[j - 1]) }
     }
-
-    prove every j in 0..row.size {
-      every i in 0..j {
-        if found.has(row[j]) { found.has(row[i]) }
-      }
-    }
   }
 
   prove every a in found {
@@ -205,11 +199,4 @@ proof fn all_are_placed<Lane: Key + Copy + Owned>(
   require grid.is_packed()
   require every slot in found { slot == start or is_led_to(grid, found, slot, direction) }
   claim every slot in found { slot == start or grid.has(slot) }
-
-  grid.rows.links_are_mutual()
-  prove every slot: Slot {
-    every lane: Lane {
-      if step(grid, slot, lane, direction) is some(other) { grid.rows.uses(other, lane) }
-    }
-  }
 }

@@ -22,12 +22,7 @@ proof fn without_part(row: [Slot], start: Int, end: Int, gone: Set<Slot>) {
 
   claim without(row, gone) == row[..start] + without(row[start..end], gone) + row[end..]
 
-  prove row == row[..start] + row[start..end] + row[end..]
-
   filter_all(row[..start], slot => not gone.has(slot))
-  filter_all(row[end..], slot => not gone.has(slot))
-  filter_join(row[..start], row[start..end], slot => not gone.has(slot))
-  filter_join(row[..start] + row[start..end], row[end..], slot => not gone.has(slot))
 }
 
 proof fn without_adds_no_repeats(row: [Slot], gone: Set<Slot>) {
