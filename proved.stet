@@ -23,6 +23,13 @@ pub proof fn no_operation_could_be_earlier(sequence: Numbers, id: Id) {
   sequence.is_packed()
 }
 
+// Every edit claims that an id that has been issued finds what it did before, or nothing. This
+// shows that the claim covers every id that's in use.
+pub proof fn ids_in_use_have_been_issued(sequence: Numbers, id: Id) {
+  require sequence.has(id)
+  claim sequence.has_issued(id)
+}
+
 // Swapping two neighbors that share no lane leaves every operation in the layer that it had.
 pub fn swap_is_harmless(ops: [Op<Int, Int>], at: Size) -> ProofOnly<Bool> {
   require at + 1 < ops.size

@@ -207,6 +207,32 @@ test "it agrees with the plain version after every edit" (start: Start, edits: E
   for item in pair.plain.items { pair.compare_reach(item.value) }
 }
 
+fn random_lanes(edit rng: random.Rng) -> Lanes {
+  (a, b) = (rng.below(lane_count), rng.below(lane_count))
+  if rng.below(3) == 0 { :two(a, b) } else { :one(a) }
+}
+
+// Generated runs are short, and their picks lean toward the first few operations.
+test "it agrees with the plain version over a long run" {
+  var pair = Pair { real: Sequence.new() }, rng = random.new(each(u64(1), 2, 3))
+  for _ in 0..300 {
+    picks = List.filled_by(2, _ => u8(rng.below(256)))
+    all_lanes = List.filled_by(2, _ => random_lanes(edit rng))
+    before = copy pair.real
+    pair.apply(match rng.below(5) {
+      0 => :append(all_lanes[0])
+      1 => :insert_all(picks[0], all_lanes)
+      2 => :insert_after(picks[0], all_lanes[0])
+      3 => :remove_all(picks)
+      else => :replace(picks, all_lanes)
+    })
+
+    expect keeps_order(before, pair.real)
+  }
+
+  pair.compare()
+}
+
 test "swapping independent neighbors leaves the layers equal" (all_lanes: List<Lanes>, seed: u64) {
   items = List.filled_by(all_lanes.size, value => Item { value, lanes: all_lanes[value].list() })
   if items.size < 2 { return }
