@@ -13,3 +13,12 @@
 5. An edit never loses or alters an operation that I didn't ask it to, and an edit that's refused changes nothing.
 6. An id always means the same operation, and finds nothing once that's removed.
 7. What I extract for an operation is all that it depends on, and nothing else.
+
+## Other rules
+- An operation has to use at least one lane. Its lanes are kept as they're given, and one that's named twice is occupied once.
+- Operations are equal only if they name their lanes in the same order.
+- On a lane that an operation doesn't use, `next` and `previous` skip whatever is in its own layer.
+- Inserting past the last layer appends.
+- An id that's named twice in a block or in `remove_all` counts once.
+- Given a removed id, `get`, `layer_of`, `position` and `remove` return none, and `has` returns false. Every other call refuses it.
+- An extracted sequence has its own ids.
