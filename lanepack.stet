@@ -7,9 +7,9 @@ pub module
 
 part terms, proofs/sequence
 
-import ./core/grid { Arrival, Cut, Grid, are_distinct, arrives }
-import ./core/reach
-import ./core/slots { Slot, Slots }
+import ./grid { Arrival, Cut, Grid, are_distinct, arrives }
+import ./reach
+import ./slots { Slot, Slots }
 
 // Refers to one operation, wherever it moves, until it's removed. Nothing ties an id to its
 // sequence, so use it only with the one that it came from, or with a later copy of that.

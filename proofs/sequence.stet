@@ -30,7 +30,7 @@ spec fn has_stored<T: Owned, Lane: Copy + Owned + Equal>(
     }
 }
 
-pub proof fn Sequence.is_packed(self) {
+internal proof fn Sequence.is_packed(self) {
   claim every a: Id {
     every b: Id {
       every lane: Lane {

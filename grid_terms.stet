@@ -2,11 +2,11 @@
 part of grid
 
 // A slot's layer, or -1 if it has none.
-pub spec fn Grid.level(self, slot: Slot) -> Int {
+internal spec fn Grid.level(self, slot: Slot) -> Int {
   if @layers.layer_of(slot) is some(layer) { layer } else { -1 }
 }
 
-pub spec fn Grid.has(self, slot: Slot) -> Bool { @level(slot) >= 0 }
+internal spec fn Grid.has(self, slot: Slot) -> Bool { @level(slot) >= 0 }
 
 // Whether this layer comes after all of a slot's predecessors, and the one before it doesn't.
 spec fn Grid.is_earliest(self, slot: Slot, layer: Int) -> Bool {
@@ -18,7 +18,7 @@ spec fn Grid.is_earliest(self, slot: Slot, layer: Int) -> Bool {
     })
 }
 
-pub spec fn Grid.is_settled(self, slot: Slot) -> Bool {
+internal spec fn Grid.is_settled(self, slot: Slot) -> Bool {
   if @has(slot) {
     @is_earliest(slot, @level(slot))
   } else {
@@ -26,12 +26,12 @@ pub spec fn Grid.is_settled(self, slot: Slot) -> Bool {
   }
 }
 
-pub spec fn Grid.is_packed(self) -> Bool {
+internal spec fn Grid.is_packed(self) -> Bool {
   every slot: Slot { @is_settled(slot) }
 }
 
 // Whether each of a lane's slots is in a later layer than those ahead of it.
-pub spec fn Grid.is_rising(self, lane: Lane) -> Bool {
+internal spec fn Grid.is_rising(self, lane: Lane) -> Bool {
   row = @rows.row(lane)
   every j in 0..row.size {
     @has(row[j]) and every i in 0..j { @level(row[i]) < @level(row[j]) }
@@ -39,20 +39,20 @@ pub spec fn Grid.is_rising(self, lane: Lane) -> Bool {
 }
 
 // Whether two slots share a lane, and the first is in the earlier layer.
-pub spec fn Grid.precedes(self, a: Slot, b: Slot) -> Bool {
+internal spec fn Grid.precedes(self, a: Slot, b: Slot) -> Bool {
   @level(a) < @level(b) and any lane: Lane { @rows.uses(a, lane) and @rows.uses(b, lane) }
 }
 
-pub spec fn Grid.is_ahead_of(self, slot: Slot, cut: Cut) -> Bool {
+internal spec fn Grid.is_ahead_of(self, slot: Slot, cut: Cut) -> Bool {
   @level(slot) < cut.layer and not cut.held_back.has(slot)
 }
 
 // Whether nothing that's after the cut precedes something that's ahead of it.
-pub spec fn Grid.is_cut(self, cut: Cut) -> Bool {
+internal spec fn Grid.is_cut(self, cut: Cut) -> Bool {
   every lane: Lane { @is_cut_on(lane, cut) }
 }
 
-pub spec fn Grid.is_cut_on(self, lane: Lane, cut: Cut) -> Bool {
+internal spec fn Grid.is_cut_on(self, lane: Lane, cut: Cut) -> Bool {
   row = @rows.row(lane)
   every j in 0..row.size {
     every i in 0..j {
@@ -62,7 +62,13 @@ pub spec fn Grid.is_cut_on(self, lane: Lane, cut: Cut) -> Bool {
 }
 
 // The order that two slots have on a lane, once the arrivals have been added to this grid.
-pub spec fn Grid.may_precede(self, a: Slot, b: Slot, cut: Cut, arrivals: [Arrival<Lane>]) -> Bool {
+internal spec fn Grid.may_precede(
+  self,
+  a: Slot,
+  b: Slot,
+  cut: Cut,
+  arrivals: [Arrival<Lane>],
+) -> Bool {
   if @has(a) and @has(b) {
     @level(a) < @level(b)
   } else if @has(a) {
@@ -74,7 +80,7 @@ pub spec fn Grid.may_precede(self, a: Slot, b: Slot, cut: Cut, arrivals: [Arriva
   }
 }
 
-pub spec fn arrives_sooner<Lane>(a: Slot, b: Slot, arrivals: [Arrival<Lane>]) -> Bool {
+internal spec fn arrives_sooner<Lane>(a: Slot, b: Slot, arrivals: [Arrival<Lane>]) -> Bool {
   every i in 0..arrivals.size {
     every j in 0..arrivals.size {
       if arrivals[i].slot == a and arrivals[j].slot == b { i < j }
@@ -82,16 +88,20 @@ pub spec fn arrives_sooner<Lane>(a: Slot, b: Slot, arrivals: [Arrival<Lane>]) ->
   }
 }
 
-pub spec fn are_distinct<Lane>(arrivals: [Arrival<Lane>]) -> Bool {
+internal spec fn are_distinct<Lane>(arrivals: [Arrival<Lane>]) -> Bool {
   every j in 0..arrivals.size {
     every i in 0..j { arrivals[i].slot != arrivals[j].slot }
   }
 }
 
-pub spec fn arrives<Lane>(arrivals: [Arrival<Lane>], slot: Slot) -> Bool {
+internal spec fn arrives<Lane>(arrivals: [Arrival<Lane>], slot: Slot) -> Bool {
   any arrival in arrivals { arrival.slot == slot }
 }
 
-pub spec fn arrives_on<Lane: Equal>(arrivals: [Arrival<Lane>], slot: Slot, lane: Lane) -> Bool {
+internal spec fn arrives_on<Lane: Equal>(
+  arrivals: [Arrival<Lane>],
+  slot: Slot,
+  lane: Lane,
+) -> Bool {
   any arrival in arrivals { arrival.slot == slot and arrival.lanes.has(lane) }
 }

@@ -1,7 +1,7 @@
 // Stores values in numbered slots, which are reused. The other modules index their own lists by
 // slot, while users get an Id, which isn't reused.
 
-pub type Slot = Size
+internal type Slot = Size
 
 // The serial number tells apart the values that have had the same slot.
 pub type Id { slot: Slot, serial: Size }
@@ -9,7 +9,7 @@ Id is Equal
 
 type Entry<T: Owned> { serial: Size, value: T? }
 
-pub type Slots<T: Owned> {
+internal type Slots<T: Owned> {
   entries: List<Entry<T>> = [],
   vacant: List<Slot> = [],
   next_serial: Size = 0,
@@ -20,27 +20,27 @@ pub type Slots<T: Owned> {
   }
   claim every entry in @entries { entry.serial < @next_serial }
 
-pub fn Slots.new() -> Slots<T> {
+internal fn Slots.new() -> Slots<T> {
   claim every slot: Slot { not result.is_used(slot) }
 
   Slots {}
 }
 
-pub fn Slots.size(self) -> Int { @entries.size - @vacant.size }
+internal fn Slots.size(self) -> Int { @entries.size - @vacant.size }
 
 // Returns none if the id's value has been removed.
-pub fn Slots.find(self, id: Id) -> Slot? {
+internal fn Slots.find(self, id: Id) -> Slot? {
   entry = try @entries.get(id.slot)
   if entry.serial == id.serial and entry.value is not none { id.slot } else { none }
 }
 
-pub fn Slots.id_at(self, slot: Slot) -> Id { Id { slot, serial: @entries[slot].serial } }
+internal fn Slots.id_at(self, slot: Slot) -> Id { Id { slot, serial: @entries[slot].serial } }
 
-pub fn Slots.value_at(self, slot: Slot) -> read T {
+internal fn Slots.value_at(self, slot: Slot) -> read T {
   @entries[slot].value else panic("the slot is in use")
 }
 
-pub fn Slots.add(edit self, take value: T) -> Slot {
+internal fn Slots.add(edit self, take value: T) -> Slot {
   claim not (old self).is_used(result) and identical(@get(result), some(old value))
   claim not (old self).has_issued(@id_at(result))
   claim @size() == (old self).size() + 1
@@ -57,7 +57,7 @@ pub fn Slots.add(edit self, take value: T) -> Slot {
   @entries.size - 1
 }
 
-pub fn Slots.remove(edit self, slot: Slot) -> T {
+internal fn Slots.remove(edit self, slot: Slot) -> T {
   claim identical(some(result), (old self).get(slot)) and not @is_used(slot)
   claim @size() == (old self).size() - 1
   claim @only_changed(old self, slot)
@@ -67,7 +67,7 @@ pub fn Slots.remove(edit self, slot: Slot) -> T {
   value
 }
 
-pub fn Slots.remove_all(edit self, gone: Set<Slot>) {
+internal fn Slots.remove_all(edit self, gone: Set<Slot>) {
   claim every slot: Slot {
     if gone.has(slot) { not @is_used(slot) } else { @keeps(old self, slot) }
   }
@@ -77,29 +77,29 @@ pub fn Slots.remove_all(edit self, gone: Set<Slot>) {
   for slot in gone { _ = @remove(slot) }
 }
 
-pub spec fn Slots.get(self, slot: Slot) -> T? {
+internal spec fn Slots.get(self, slot: Slot) -> T? {
   if slot < @entries.size { @entries[slot].value } else { none }
 }
 
-pub spec fn Slots.is_used(self, slot: Slot) -> Bool { @get(slot) is not none }
+internal spec fn Slots.is_used(self, slot: Slot) -> Bool { @get(slot) is not none }
 
 // Whether this id is too old to be given to another value.
-pub spec fn Slots.has_issued(self, id: Id) -> Bool { id.serial < @next_serial }
+internal spec fn Slots.has_issued(self, id: Id) -> Bool { id.serial < @next_serial }
 
 // Whether the ids that had been issued still count as issued.
-pub spec fn Slots.is_no_older_than(self, before: Slots<T>) -> Bool {
+internal spec fn Slots.is_no_older_than(self, before: Slots<T>) -> Bool {
   @next_serial >= before.next_serial
 }
 
-pub spec fn Slots.id_in(self, slot: Slot) -> Id? {
+internal spec fn Slots.id_in(self, slot: Slot) -> Id? {
   if @is_used(slot) { @id_at(slot) } else { none }
 }
 
 // Whether a slot has the same value as before, under the same id.
-pub spec fn Slots.keeps(self, before: Slots<T>, slot: Slot) -> Bool {
+internal spec fn Slots.keeps(self, before: Slots<T>, slot: Slot) -> Bool {
   identical(@get(slot), before.get(slot)) and @id_in(slot) == before.id_in(slot)
 }
 
-pub spec fn Slots.only_changed(self, before: Slots<T>, slot: Slot) -> Bool {
+internal spec fn Slots.only_changed(self, before: Slots<T>, slot: Slot) -> Bool {
   @is_no_older_than(before) and every other: Slot { other == slot or @keeps(before, other) }
 }

@@ -2,18 +2,18 @@
 // lanes.
 import ./slots { Slot }
 
-pub type Layers { layer_by_slot: List<Size?> = [], members: List<Set<Slot>> = [] }
+internal type Layers { layer_by_slot: List<Size?> = [], members: List<Set<Slot>> = [] }
   claim agree(@layer_by_slot, @members)
   claim @members.is_empty() or not @members[@members.size - 1].is_empty()
 
-pub fn Layers.new() -> Layers {
+internal fn Layers.new() -> Layers {
   claim every slot: Slot { result.layer_of(slot) is none }
 
   Layers {}
 }
 
 // Returns the number of layers, up to the last one that isn't empty.
-pub fn Layers.depth(self) -> Size {
+internal fn Layers.depth(self) -> Size {
   claim every slot: Slot {
     if @layer_of(slot) is some(layer) { layer < result }
   }
@@ -21,9 +21,9 @@ pub fn Layers.depth(self) -> Size {
   @members.size
 }
 
-pub fn Layers.layer_of(self, slot: Slot) -> Size? { try @layer_by_slot.get(slot) }
+internal fn Layers.layer_of(self, slot: Slot) -> Size? { try @layer_by_slot.get(slot) }
 
-pub fn Layers.members_of(self, layer: Int) -> List<Slot> {
+internal fn Layers.members_of(self, layer: Int) -> List<Slot> {
   claim every slot: Slot {
     result.has(slot) == (@layer_of(slot) is some(own) and own == layer)
   }
@@ -32,7 +32,7 @@ pub fn Layers.members_of(self, layer: Int) -> List<Slot> {
 }
 
 // Moves a slot to a layer, or with none, takes it out of the one that it's in.
-pub fn Layers.set(edit self, slot: Slot, layer: Size?) {
+internal fn Layers.set(edit self, slot: Slot, layer: Size?) {
   claim @layer_of(slot) == layer
   claim every other: Slot {
     other == slot or @layer_of(other) == (old self).layer_of(other)

@@ -1,6 +1,6 @@
 part of rows
 
-pub proof fn Rows.links_are_mutual(self) {
+internal proof fn Rows.links_are_mutual(self) {
   claim every lane: Lane {
     every slot: Slot {
       if @previous(slot, lane) is some(other) { other != slot and @next(other, lane) == slot }

@@ -6,39 +6,39 @@ part proofs/rows
 
 import ./slots { Slot }
 
-pub data Link { previous: Slot?, next: Slot? }
+internal data Link { previous: Slot?, next: Slot? }
 
-pub type Rows<Lane: Key + Copy + Owned> {
+internal type Rows<Lane: Key + Copy + Owned> {
   rows: Map<Lane, List<Slot>> = Map(),
   links: List<Map<Lane, Link>> = [],
 }
   claim every lane: Lane { is_linked(row_in(@rows, lane), @links, lane) }
 
-pub fn Rows.new() -> Rows<Lane> {
+internal fn Rows.new() -> Rows<Lane> {
   claim every lane: Lane { result.row(lane).is_empty() }
 
   Rows {}
 }
 
 // Returns the lanes that some slot uses.
-pub fn Rows.lanes(self) -> List<Lane> { @rows.keys() }
+internal fn Rows.lanes(self) -> List<Lane> { @rows.keys() }
 
-pub fn Rows.row(self, lane: Lane) -> [Slot] {
+internal fn Rows.row(self, lane: Lane) -> [Slot] {
   from self
 
   if @rows.get(lane) is some(row) { row } else { [] }
 }
 
-pub fn Rows.link(self, slot: Slot, lane: Lane) -> Link? { link_in(@links, slot, lane) }
+internal fn Rows.link(self, slot: Slot, lane: Lane) -> Link? { link_in(@links, slot, lane) }
 
-pub fn Rows.uses(self, slot: Slot, lane: Lane) -> Bool {
+internal fn Rows.uses(self, slot: Slot, lane: Lane) -> Bool {
   claim result == @row(lane).has(slot)
 
   @link(slot, lane) is not none
 }
 
 // The slot has to have been put in a row.
-pub fn Rows.links_of(self, slot: Slot) -> read Map<Lane, Link> {
+internal fn Rows.links_of(self, slot: Slot) -> read Map<Lane, Link> {
   claim every lane: Lane { result.get(lane) == @link(slot, lane) }
 
   @links[slot]
@@ -58,7 +58,7 @@ fn Rows.splice(edit self, lane: Lane, start: Size, end: Size, take run: List<Slo
 }
 
 // Puts a run of slots into a lane's row, ahead of the one that's at this position.
-pub fn Rows.insert(edit self, lane: Lane, at: Size, take run: List<Slot>) {
+internal fn Rows.insert(edit self, lane: Lane, at: Size, take run: List<Slot>) {
   proved require at <= @row(lane).size
   proved require has_no_repeats(run) and every slot in run { not @uses(slot, lane) }
   claim @row(lane) == (old self).row(lane)[..at] + old run + (old self).row(lane)[at..]
@@ -77,7 +77,7 @@ pub fn Rows.insert(edit self, lane: Lane, at: Size, take run: List<Slot>) {
 }
 
 // Takes the slots that are gone out of a lane's row. They all have to be in its part `start..end`.
-pub fn Rows.remove(edit self, lane: Lane, start: Size, end: Size, gone: Set<Slot>) {
+internal fn Rows.remove(edit self, lane: Lane, start: Size, end: Size, gone: Set<Slot>) {
   proved require start <= end <= @row(lane).size
   proved require every at, slot in @row(lane) {
     if gone.has(slot) { start <= at < end }
@@ -183,36 +183,36 @@ fn link_at(row: [Slot], at: Size) -> Link {
   Link { previous: row.get(at - 1), next: row.get(at + 1) }
 }
 
-pub spec fn Rows.previous(self, slot: Slot, lane: Lane) -> Slot? {
+internal spec fn Rows.previous(self, slot: Slot, lane: Lane) -> Slot? {
   (try @link(slot, lane)).previous
 }
 
-pub spec fn Rows.next(self, slot: Slot, lane: Lane) -> Slot? { (try @link(slot, lane)).next }
+internal spec fn Rows.next(self, slot: Slot, lane: Lane) -> Slot? { (try @link(slot, lane)).next }
 
 // Whether one slot comes directly after another on some lane.
-pub spec fn Rows.follows(self, later: Slot, earlier: Slot) -> Bool {
+internal spec fn Rows.follows(self, later: Slot, earlier: Slot) -> Bool {
   any lane: Lane { @next(earlier, lane) == later }
 }
 
 // Whether a slot has the lanes that it had before, and comes directly after the same slots on them.
-pub spec fn Rows.keeps_predecessors(self, before: Rows<Lane>, slot: Slot) -> Bool {
+internal spec fn Rows.keeps_predecessors(self, before: Rows<Lane>, slot: Slot) -> Bool {
   every lane: Lane {
     @uses(slot, lane) == before.uses(slot, lane)
       and @previous(slot, lane) == before.previous(slot, lane)
   }
 }
 
-pub spec fn Rows.has_same_lane(self, before: Rows<Lane>, lane: Lane) -> Bool {
+internal spec fn Rows.has_same_lane(self, before: Rows<Lane>, lane: Lane) -> Bool {
   @row(lane) == before.row(lane)
     and every slot: Slot { @link(slot, lane) == before.link(slot, lane) }
 }
 
-pub spec fn Rows.only_changed(self, before: Rows<Lane>, lane: Lane) -> Bool {
+internal spec fn Rows.only_changed(self, before: Rows<Lane>, lane: Lane) -> Bool {
   every other: Lane { other == lane or @has_same_lane(before, other) }
 }
 
 // Whether a lane has lost just the slots that are gone, so that only their followers are affected.
-pub spec fn Rows.has_lost(self, before: Rows<Lane>, lane: Lane, gone: Set<Slot>) -> Bool {
+internal spec fn Rows.has_lost(self, before: Rows<Lane>, lane: Lane, gone: Set<Slot>) -> Bool {
   @row(lane) == without(before.row(lane), gone)
     and (every slot: Slot {
       @uses(slot, lane) == (before.uses(slot, lane) and not gone.has(slot))
@@ -224,7 +224,7 @@ pub spec fn Rows.has_lost(self, before: Rows<Lane>, lane: Lane, gone: Set<Slot>)
     }
 }
 
-pub spec fn without(row: [Slot], gone: Set<Slot>) -> [Slot] {
+internal spec fn without(row: [Slot], gone: Set<Slot>) -> [Slot] {
   row.filter(slot => not gone.has(slot))
 }
 
@@ -239,7 +239,7 @@ spec fn is_linked<Lane: Key>(row: [Slot], links: [Map<Lane, Link>], lane: Lane) 
     and every slot: Slot { link_in(links, slot, lane) is none or row.has(slot) }
 }
 
-pub spec fn has_no_repeats(row: [Slot]) -> Bool {
+internal spec fn has_no_repeats(row: [Slot]) -> Bool {
   every j in 0..row.size {
     every i in 0..j { row[i] != row[j] }
   }

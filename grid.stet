@@ -5,30 +5,30 @@ import ./layers { Layers }
 import ./rows { Link, Rows, has_no_repeats, without }
 import ./slots { Slot }
 
-pub type Grid<Lane: Key + Copy + Owned> {
+internal type Grid<Lane: Key + Copy + Owned> {
   pub readonly rows: Rows<Lane>,
   pub readonly layers: Layers,
 }
 
 // A slot that's to be added, and the lanes that it uses.
-pub data Arrival<Lane> { slot: Slot, lanes: List<Lane> }
+internal data Arrival<Lane> { slot: Slot, lanes: List<Lane> }
 
 // A place to add slots. What's in earlier layers comes before it, unless that's held back. Whatever
 // follows a slot that's held back has to be after the cut too, or the order could have a cycle.
-pub data Cut { layer: Size = 0, held_back: Set<Slot> = Set() }
+internal data Cut { layer: Size = 0, held_back: Set<Slot> = Set() }
 
-pub fn Grid.new() -> Grid<Lane> {
+internal fn Grid.new() -> Grid<Lane> {
   claim result.is_packed() and every slot: Slot { not result.has(slot) }
 
   Grid { rows: Rows.new(), layers: Layers.new() }
 }
 
-pub fn Grid.layer(self, slot: Slot) -> Size {
+internal fn Grid.layer(self, slot: Slot) -> Size {
   @layers.layer_of(slot) else panic("a slot that's in use has a layer")
 }
 
 // Returns how many of a lane's slots are in earlier layers than this one.
-pub fn Grid.count_before(self, layer: Int, lane: Lane) -> Size {
+internal fn Grid.count_before(self, layer: Int, lane: Lane) -> Size {
   proved require @is_rising(lane)
   claim result <= @rows.row(lane).size
   claim every at, slot in @rows.row(lane) { (at < result) == (@level(slot) < layer) }
@@ -36,7 +36,7 @@ pub fn Grid.count_before(self, layer: Int, lane: Lane) -> Size {
   @rows.row(lane).partition_point(slot => @layer(slot) < layer)
 }
 
-pub fn Grid.at(self, layer: Int, lane: Lane) -> Slot? {
+internal fn Grid.at(self, layer: Int, lane: Lane) -> Slot? {
   proved require @is_packed()
   claim every slot: Slot {
     (result == slot) == (@rows.uses(slot, lane) and @level(slot) == layer)
@@ -48,7 +48,7 @@ pub fn Grid.at(self, layer: Int, lane: Lane) -> Slot? {
 }
 
 // Returns the lane's first slot that's in a later layer than this one, which needn't use the lane.
-pub fn Grid.next(self, slot: Slot, lane: Lane) -> Slot? {
+internal fn Grid.next(self, slot: Slot, lane: Lane) -> Slot? {
   proved require @is_packed()
   claim if result is some(next) { @rows.uses(next, lane) and @level(next) > @level(slot) }
   claim every other in @rows.row(lane) {
@@ -60,7 +60,7 @@ pub fn Grid.next(self, slot: Slot, lane: Lane) -> Slot? {
   @rows.row(lane).get(@count_before(@layer(slot) + 1, lane))
 }
 
-pub fn Grid.previous(self, slot: Slot, lane: Lane) -> Slot? {
+internal fn Grid.previous(self, slot: Slot, lane: Lane) -> Slot? {
   proved require @is_packed()
   claim if result is some(previous) {
     @rows.uses(previous, lane) and @level(previous) < @level(slot)
@@ -77,7 +77,7 @@ pub fn Grid.previous(self, slot: Slot, lane: Lane) -> Slot? {
 }
 
 // Puts a new slot at the end of each of its lanes. Nothing follows it, so nothing else moves.
-pub fn Grid.append(edit self, slot: Slot, lanes: [Lane]) {
+internal fn Grid.append(edit self, slot: Slot, lanes: [Lane]) {
   proved require @is_packed() and not @has(slot)
   claim @is_packed() and @has(slot) and every other: Slot { not @precedes(slot, other) }
   claim every other: Slot { other == slot or @level(other) == (old self).level(other) }
@@ -114,7 +114,7 @@ fn Grid.settle(edit self, slot: Slot) {
 }
 
 // Takes out the slots that are gone, adds the arrivals at a cut, in order, and then repacks.
-pub fn Grid.change(edit self, gone: Set<Slot>, cut: Cut, arrivals: [Arrival<Lane>]) {
+internal fn Grid.change(edit self, gone: Set<Slot>, cut: Cut, arrivals: [Arrival<Lane>]) {
   proved require @is_packed() and @is_cut(cut) and are_distinct(arrivals)
   proved require every arrival in arrivals { not @has(arrival.slot) }
   claim @is_packed()

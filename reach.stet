@@ -5,13 +5,13 @@ import ./grid { Cut, Grid }
 import ./rows { Link }
 import ./slots { Slot }
 
-pub type Direction = backward | forward
+internal type Direction = backward | forward
 
 // A slot outside a block that has to come after one part of it, and before another.
-pub data Intruder { slot: Slot }
+internal data Intruder { slot: Slot }
 
 // Returns the other slots that can be reached from this one, layer by layer.
-pub fn reached_from<Lane: Key + Copy + Owned>(
+internal fn reached_from<Lane: Key + Copy + Owned>(
   grid: Grid<Lane>,
   slot: Slot,
   direction: Direction,
@@ -81,7 +81,8 @@ fn reach<Lane: Key + Copy + Owned>(
 
 // Returns the place where a block's replacement goes, which is after all that the block depends on,
 // and before all that depends on it.
-pub fn cut_for<Lane: Key + Copy + Owned>(grid: Grid<Lane>, block: Set<Slot>) -> Cut fails Intruder {
+internal fn cut_for<Lane: Key + Copy + Owned>(grid: Grid<Lane>, block: Set<Slot>) -> Cut
+    fails Intruder {
   proved require grid.is_packed()
   claim if succeeds { grid.is_cut(result) }
   claim if succeeds {

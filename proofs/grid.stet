@@ -1,6 +1,6 @@
 part of grid
 
-pub proof fn Grid.rows_rise(self) {
+internal proof fn Grid.rows_rise(self) {
   require @is_packed()
   claim every lane: Lane { @is_rising(lane) }
 
