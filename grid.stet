@@ -335,6 +335,13 @@ fn Grid.take_out_of_rows(edit self, gone: Set<Slot>) {
     (start, end) = (@count_before(span.first, lane), @count_before(span.last + 1, lane))
     @rows.remove(lane, start, end, gone)
   }
+
+  // A lane without a span had nothing to lose.
+  prove every lane: Lane {
+    spans.has(lane) or @rows.row(lane) == without(@rows.row(lane), gone)
+  } by {
+    filter_all(@rows.row(lane), slot => not gone.has(slot))
+  }
 }
 
 // The first and last layers in which some slots use a lane.

@@ -115,3 +115,12 @@ proof fn packings_agree(
   // This is the same argument from the other side.
   prove every j in 0..ops.size { swapped_layers[j] <= layers[partner(j, at)] }
 }
+
+pub type Track = drums | bass
+
+// A generic function is only proved for the types that it's called with. These calls have the edits
+// proved for lanes that are a variant's cases too.
+pub fn edit_song(edit song: Sequence<Text, Track>, block: [Id]) {
+  _ = song.append("count in", [:drums])
+  _ = song.replace(block, [Op { value: "groove", lanes: [:drums, :bass] }])
+}
