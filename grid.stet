@@ -312,6 +312,9 @@ fn Grid.take_out(edit self, gone: Set<Slot>) {
 
     @layers.set(slot, none)
   }
+
+  // Without this, the proof takes a long search.
+  prove every lane: Lane { @is_rising(lane) } by { @rises_without(old self, lane, gone) }
 }
 
 // Each row is spliced once, however many of its slots go.

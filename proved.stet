@@ -107,8 +107,6 @@ proof fn packings_agree(
   require is_packing(ops, layers) and is_packing(swapped, swapped_layers)
   claim every i in 0..ops.size { layers[i] == swapped_layers[partner(i, at)] }
 
-  prove every i in 0..ops.size { swapped[i] == ops[partner(i, at)] }
-
   // By induction along each list, neither packing puts an operation later than the other does.
   prove every j in 0..ops.size { layers[j] <= swapped_layers[partner(j, at)] }
 

@@ -14,6 +14,12 @@ internal proof fn Grid.rows_rise(self) {
   }
 }
 
+proof fn Grid.rises_without(self, before: Grid<Lane>, lane: Lane, gone: Set<Slot>) {
+  require before.is_rising(lane) and @rows.row(lane) == without(before.rows.row(lane), gone)
+  require every slot: Slot { gone.has(slot) or @level(slot) == before.level(slot) }
+  claim @is_rising(lane)
+}
+
 spec fn is_queued(pending: Heap<Turn>, slot: Slot) -> Bool {
   any turn in pending.items() { turn.slot == slot }
 }

@@ -21,8 +21,6 @@ proof fn without_part(row: [Slot], start: Int, end: Int, gone: Set<Slot>) {
   }
 
   claim without(row, gone) == row[..start] + without(row[start..end], gone) + row[end..]
-
-  filter_all(row[..start], slot => not gone.has(slot))
 }
 
 proof fn without_adds_no_repeats(row: [Slot], gone: Set<Slot>) {
