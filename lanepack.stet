@@ -74,10 +74,23 @@ pub fn Sequence.of(take ops: List<Op<T, Lane>>) -> Sequence<T, Lane> fails Refus
 }
 
 // Returns the number of operations.
-pub fn Sequence.size(self) -> Int { @ops.size() }
+pub fn Sequence.size(self) -> Int {
+  claim result == @ids().size
+
+  proof @ops.size_counts(@ids())
+  @ops.size()
+}
 
 // Returns the number of layers. None of them is empty.
-pub fn Sequence.depth(self) -> Size { @grid.layers.depth() }
+pub fn Sequence.depth(self) -> Size {
+  claim every id: Id { @level(id) < result }
+  claim every layer in 0..result {
+    any id: Id { @level(id) == layer }
+  }
+
+  proof @no_layer_is_empty()
+  @grid.layers.depth()
+}
 
 pub fn Sequence.has(self, id: Id) -> Bool { @ops.find(id) is not none }
 
@@ -88,14 +101,24 @@ pub fn Sequence.layer_of(self, id: Id) -> Size? { @grid.layers.layer_of(try @ops
 // Returns a layer's operations, in no particular order. A layer that doesn't exist has none.
 pub fn Sequence.layer(self, layer: Int) -> List<Id> {
   claim every id: Id { result.has(id) == (@has(id) and @level(id) == layer) }
+  claim result.all_distinct(id => id)
 
   @ids_at(@grid.layers.members_of(layer))
 }
 
 // Returns every operation, layer by layer, so each comes after all that it depends on.
 pub fn Sequence.ids(self) -> List<Id> {
+  claim every id: Id { result.has(id) == @has(id) }
+  claim @is_layer_by_layer(result)
+
   var ids = List<Id>()
-  for layer in 0..@depth() { ids.append(@layer(layer)) }
+  for layer in 0..@depth() {
+    invariant every id: Id { ids.has(id) == (0 <= @level(id) < layer) }
+    invariant @is_layer_by_layer(ids)
+
+    ids.append(@layer(layer))
+  }
+
   ids
 }
 
@@ -118,7 +141,19 @@ pub fn Sequence.at(self, layer: Int, lane: Lane) -> Id? {
 }
 
 // Returns the lanes that some operation uses, in no particular order.
-pub fn Sequence.lanes(self) -> List<Lane> { @grid.rows.lanes() }
+pub fn Sequence.lanes(self) -> List<Lane> {
+  claim every lane: Lane {
+    result.has(lane) == any id: Id { @uses(id, lane) }
+  }
+
+  claim result.all_distinct(lane => lane)
+
+  prove every lane: Lane {
+    if @grid.rows.row(lane).first() is some(slot) { @uses(@ops.id_at(slot), lane) }
+  }
+
+  @grid.rows.lanes()
+}
 
 // Returns the operations that use a lane, in order.
 pub fn Sequence.lane(self, lane: Lane) -> List<Id> {
@@ -129,7 +164,11 @@ pub fn Sequence.lane(self, lane: Lane) -> List<Id> {
   @ids_at(@grid.rows.row(lane))
 }
 
-pub fn Sequence.lane_size(self, lane: Lane) -> Size { @grid.rows.row(lane).size }
+pub fn Sequence.lane_size(self, lane: Lane) -> Size {
+  claim result == @lane(lane).size
+
+  @grid.rows.row(lane).size
+}
 
 // Returns the operation at a position within a lane, counting from 0.
 pub fn Sequence.nth(self, lane: Lane, position: Int) -> Id? {
@@ -138,9 +177,17 @@ pub fn Sequence.nth(self, lane: Lane, position: Int) -> Id? {
   @ops.id_at(try @grid.rows.row(lane).get(position))
 }
 
-pub fn Sequence.first(self, lane: Lane) -> Id? { @nth(lane, 0) }
+pub fn Sequence.first(self, lane: Lane) -> Id? {
+  claim result == @lane(lane).first()
 
-pub fn Sequence.last(self, lane: Lane) -> Id? { @nth(lane, @lane_size(lane) - 1) }
+  @nth(lane, 0)
+}
+
+pub fn Sequence.last(self, lane: Lane) -> Id? {
+  claim result == @lane(lane).last()
+
+  @nth(lane, @lane_size(lane) - 1)
+}
 
 // Returns an operation's position within a lane, or none if it isn't on that lane.
 pub fn Sequence.position(self, id: Id, lane: Lane) -> Size? {

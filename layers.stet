@@ -18,6 +18,8 @@ internal fn Layers.depth(self) -> Size {
     if @layer_of(slot) is some(layer) { layer < result }
   }
 
+  claim result == 0 or any slot: Slot { @layer_of(slot) is some(layer) and layer == result - 1 }
+
   @members.size
 }
 
@@ -27,6 +29,8 @@ internal fn Layers.members_of(self, layer: Int) -> List<Slot> {
   claim every slot: Slot {
     result.has(slot) == (@layer_of(slot) is some(own) and own == layer)
   }
+
+  claim result.all_distinct(slot => slot)
 
   if @members.get(layer) is some(members) { members.keys() } else { [] }
 }

@@ -13,6 +13,9 @@ internal type Rows<Lane: Key + Copy + Owned> {
   links: List<Map<Lane, Link>> = [],
 }
   claim every lane: Lane { is_linked(row_in(@rows, lane), @links, lane) }
+  claim every lane: Lane {
+    if @rows.get(lane) is some(row) { not row.is_empty() }
+  }
 
 internal fn Rows.new() -> Rows<Lane> {
   claim every lane: Lane { result.row(lane).is_empty() }
@@ -21,7 +24,12 @@ internal fn Rows.new() -> Rows<Lane> {
 }
 
 // Returns the lanes that some slot uses.
-internal fn Rows.lanes(self) -> List<Lane> { @rows.keys() }
+internal fn Rows.lanes(self) -> List<Lane> {
+  claim every lane: Lane { result.has(lane) == not @row(lane).is_empty() }
+  claim result.all_distinct(lane => lane)
+
+  @rows.keys()
+}
 
 internal fn Rows.row(self, lane: Lane) -> [Slot] {
   from self

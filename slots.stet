@@ -18,6 +18,7 @@ internal type Slots<T: Owned> {
   claim every j in 0..@vacant.size {
     every i in 0..j { @vacant[i] != @vacant[j] }
   }
+  claim @vacant.size == @entries.count(entry => entry.value is none)
   claim every entry in @entries { entry.serial < @next_serial }
 
 internal fn Slots.new() -> Slots<T> {
@@ -102,4 +103,28 @@ internal spec fn Slots.keeps(self, before: Slots<T>, slot: Slot) -> Bool {
 
 internal spec fn Slots.only_changed(self, before: Slots<T>, slot: Slot) -> Bool {
   @is_no_older_than(before) and every other: Slot { other == slot or @keeps(before, other) }
+}
+
+// A list that has each id in use, once, is as long as `size` says.
+internal proof fn Slots.size_counts(self, ids: [Id]) {
+  require ids.all_distinct(id => id) and every id: Id { ids.has(id) == (@find(id) is not none) }
+  claim ids.size == @size()
+
+  used = range_list(0, @entries.size).filter(slot => @entries[slot].value is not none)
+  prove every n in 0..=@entries.size {
+    range_list(0, n).count(slot => @entries[slot].value is not none)
+      == n - @entries[..n].count(entry => entry.value is none)
+  }
+
+  prove used.size == @size()
+  prove every id in ids { @find(id) == id.slot and id == @id_at(id.slot) }
+  prove ids.all_distinct(id => Int(id.slot))
+  prove every slot in 0..@entries.size {
+    if @is_used(slot) { used.has(slot) }
+  }
+
+  prove every id in ids { used.has(id.slot) }
+  pigeonhole(ids, id => Int(id.slot), used)
+  prove every slot in used { ids.has(@id_at(Size(slot))) }
+  pigeonhole(used, slot => slot, ids.map(id => Int(id.slot)))
 }

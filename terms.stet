@@ -19,6 +19,13 @@ pub spec fn Sequence.precedes(self, a: Id, b: Id) -> Bool {
   @level(a) < @level(b) and any lane: Lane { @uses(a, lane) and @uses(b, lane) }
 }
 
+// Whether no operation is listed twice, or after one that's in a later layer.
+pub spec fn Sequence.is_layer_by_layer(self, ids: [Id]) -> Bool {
+  every j in 0..ids.size {
+    every i in 0..j { ids[i] != ids[j] and @level(ids[i]) <= @level(ids[j]) }
+  }
+}
+
 pub spec fn Sequence.keeps_order(self, before: Sequence<T, Lane>) -> Bool {
   every a: Id {
     every b: Id {

@@ -59,3 +59,31 @@ internal proof fn Sequence.is_packed(self) {
     }
   }
 }
+
+proof fn Sequence.no_layer_is_empty(self) {
+  claim every layer in 0..@grid.layers.depth() {
+    any id: Id { @level(id) == layer }
+  }
+
+  prove every layer in 0..@grid.layers.depth() {
+    any id: Id { @level(id) == layer }
+  } by {
+    @layer_is_used(layer)
+  }
+}
+
+// The last layer has an operation, and each operation has a predecessor in the layer before it.
+proof fn Sequence.layer_is_used(self, layer: Int) {
+  require 0 <= layer < @grid.layers.depth()
+  decreases @grid.layers.depth() - layer
+  claim any id: Id { @level(id) == layer }
+
+  if layer + 1 < @grid.layers.depth() {
+    @layer_is_used(layer + 1)
+    @is_packed()
+  } else {
+    prove every slot: Slot {
+      if @grid.has(slot) { @level(@ops.id_at(slot)) == @grid.level(slot) }
+    }
+  }
+}

@@ -32,6 +32,7 @@ fn check_packed(sequence: Numbers) {
   }
 
   check(earliest.size == sequence.size(), "every operation is on a lane")
+  check(sequence.ids().size == sequence.size(), "every operation is in a layer")
   check(earliest.all((id, layer) => sequence.layer_of(id) == layer), "the layers are packed")
 }
 
