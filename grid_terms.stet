@@ -43,6 +43,19 @@ internal spec fn Grid.precedes(self, a: Slot, b: Slot) -> Bool {
   @level(a) < @level(b) and any lane: Lane { @rows.uses(a, lane) and @rows.uses(b, lane) }
 }
 
+// Whether a chain of slots leads from the earlier one to the later, each preceding the next.
+internal spec fn Grid.depends_on(self, later: Slot, earlier: Slot) -> Bool {
+  decreases @level(later) + 1
+
+  any step: Slot {
+    @precedes(step, later) and (step == earlier or @depends_on(step, earlier))
+  }
+}
+
+internal spec fn Grid.depends_on_any(self, slot: Slot, members: Set<Slot>) -> Bool {
+  any member in members { @depends_on(slot, member) }
+}
+
 internal spec fn Grid.is_ahead_of(self, slot: Slot, cut: Cut) -> Bool {
   @level(slot) < cut.layer and not cut.held_back.has(slot)
 }

@@ -231,14 +231,25 @@ pub fn Sequence.previous(self, id: Id, lane: Lane) -> Id? fails Refusal {
 // Returns all that an operation depends on, directly or not, layer by layer.
 pub fn Sequence.dependencies(self, id: Id) -> List<Id> fails Refusal {
   claim fails == not @has(id)
-  claim if succeeds { @are_dependencies(result, id) }
+  claim if succeeds { @are_dependencies(result, id) and @is_layer_by_layer(result) }
+  claim if succeeds {
+    every other: Id { result.has(other) == @depends_on(id, other) }
+  }
 
   proof @ids_follow_slots()
+  proof @chains_follow_slots()
   @ids_at(reach.reached_from(@grid, @slot_of(id), :backward))
 }
 
 // Returns all that depends on an operation, directly or not, layer by layer.
 pub fn Sequence.dependents(self, id: Id) -> List<Id> fails Refusal {
+  claim fails == not @has(id)
+  claim if succeeds { @is_layer_by_layer(result) }
+  claim if succeeds {
+    every other: Id { result.has(other) == @depends_on(other, id) }
+  }
+
+  proof @chains_follow_slots()
   @ids_at(reach.reached_from(@grid, @slot_of(id), :forward))
 }
 

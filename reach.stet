@@ -24,12 +24,34 @@ internal fn reached_from<Lane: Key + Copy + Owned>(
     }
   }
 
+  claim every other: Slot {
+    result.has(other) == match direction {
+      :backward => grid.depends_on(slot, other)
+      :forward => grid.depends_on(other, slot)
+    }
+  }
+
+  claim every j in 0..result.size {
+    every i in 0..j {
+      result[i] != result[j] and grid.level(result[i]) <= grid.level(result[j])
+    }
+  }
+
+  spec start = Set.of([slot])
   found = reach(grid, Set.of([slot]), direction, grid.layers.depth())
+  proof if direction is :forward {
+    descendants_are_exact(grid, found, start, grid.layers.depth())
+  }
+
   proof if direction is :backward { ancestors_are_exact(grid, found, slot) }
   proof { all_are_placed(grid, found, slot, direction) }
   var others = found.keys()
   others.retain(other => other != slot)
   others.sort_by_int(other => grid.layer(other))
+  prove every other: Slot { not grid.depends_on(other, other) } by {
+    if grid.depends_on(other, other) { grid.chains_rise(other, other) }
+  }
+
   prove every other: Slot { others.has(other) == (other != slot and found.has(other)) }
   others
 }

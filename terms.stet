@@ -19,6 +19,15 @@ pub spec fn Sequence.precedes(self, a: Id, b: Id) -> Bool {
   @level(a) < @level(b) and any lane: Lane { @uses(a, lane) and @uses(b, lane) }
 }
 
+// Whether a chain of operations leads from the earlier one to the later, each preceding the next.
+pub spec fn Sequence.depends_on(self, later: Id, earlier: Id) -> Bool {
+  decreases @level(later) + 1
+
+  any step: Id {
+    @precedes(step, later) and (step == earlier or @depends_on(step, earlier))
+  }
+}
+
 // Whether no operation is listed twice, or after one that's in a later layer.
 pub spec fn Sequence.is_layer_by_layer(self, ids: [Id]) -> Bool {
   every j in 0..ids.size {

@@ -91,3 +91,27 @@ proof fn Grid.run_fits_in(
 
   claim @is_in_order(row[..at] + run + row[at..], cut, arrivals)
 }
+
+internal proof fn Grid.chains_rise(self, later: Slot, earlier: Slot) {
+  require @depends_on(later, earlier)
+  decreases @level(later) + 1
+  claim @level(earlier) < @level(later)
+
+  prove every step: Slot {
+    if @precedes(step, later) and @depends_on(step, earlier) { @level(earlier) < @level(step) }
+  } by {
+    @chains_rise(step, earlier)
+  }
+}
+
+internal proof fn Grid.chains_join(self, last: Slot, middle: Slot, first: Slot) {
+  require @depends_on(last, middle) and @depends_on(middle, first)
+  decreases @level(last) + 1
+  claim @depends_on(last, first)
+
+  prove every step: Slot {
+    if @precedes(step, last) and @depends_on(step, middle) { @depends_on(step, first) }
+  } by {
+    @chains_join(step, middle, first)
+  }
+}

@@ -143,6 +143,8 @@ proof fn ancestors_are_exact<Lane: Key + Copy + Owned>(
     (a != start and found.has(a)) == any b: Slot { found.has(b) and grid.precedes(a, b) }
   }
 
+  claim every a: Slot { (a != start and found.has(a)) == grid.depends_on(start, a) }
+
   grid.rows_rise()
   grid.rows.links_are_mutual()
   prove every lane: Lane {
@@ -164,12 +166,46 @@ proof fn ancestors_are_exact<Lane: Key + Copy + Owned>(
     a == start or any b: Slot { found.has(b) and grid.precedes(a, b) }
   }
 
-  prove every a in found { grid.level(a) <= grid.level(start) } by {
-    none_is_later(grid, found, start, a)
+  prove every a in found {
+    a == start or (grid.depends_on(start, a) and grid.level(a) < grid.level(start))
+  } by {
+    leads_to_start(grid, found, start, a)
+    if a != start { grid.chains_rise(start, a) }
+  }
+
+  prove every a: Slot {
+    if grid.depends_on(start, a) { a != start and found.has(a) }
+  } by {
+    grid.chains_rise(start, a)
+    chain_stays_inside(grid, found, start, a)
   }
 }
 
-proof fn none_is_later<Lane: Key + Copy + Owned>(
+// A set that has whatever precedes its members has all that they depend on.
+proof fn chain_stays_inside<Lane: Key + Copy + Owned>(
+  grid: Grid<Lane>,
+  found: Set<Slot>,
+  later: Slot,
+  earlier: Slot,
+) {
+  require found.has(later) and grid.depends_on(later, earlier)
+  require every b in found {
+    every a: Slot {
+      if grid.precedes(a, b) { found.has(a) }
+    }
+  }
+
+  decreases grid.level(later) + 1
+  claim found.has(earlier)
+
+  prove every a: Slot {
+    if grid.precedes(a, later) and grid.depends_on(a, earlier) { found.has(earlier) }
+  } by {
+    chain_stays_inside(grid, found, a, earlier)
+  }
+}
+
+proof fn leads_to_start<Lane: Key + Copy + Owned>(
   grid: Grid<Lane>,
   found: Set<Slot>,
   start: Slot,
@@ -181,12 +217,114 @@ proof fn none_is_later<Lane: Key + Copy + Owned>(
   }
 
   decreases grid.layers.depth() - grid.level(slot)
-  claim grid.level(slot) <= grid.level(start)
+  claim slot == start or grid.depends_on(start, slot)
 
   prove every b in found {
-    if grid.precedes(slot, b) { grid.level(b) <= grid.level(start) }
+    if grid.precedes(slot, b) { grid.depends_on(start, slot) }
   } by {
-    none_is_later(grid, found, start, b)
+    leads_to_start(grid, found, start, b)
+    prove grid.depends_on(b, slot)
+    if b != start { grid.chains_join(start, b, slot) }
+  }
+}
+
+// A search forward finds only what depends on its start, and all of that in the first layers.
+proof fn descendants_are_exact<Lane: Key + Copy + Owned>(
+  grid: Grid<Lane>,
+  found: Set<Slot>,
+  start: Set<Slot>,
+  depth: Int,
+) {
+  require grid.is_packed() and every slot in start { found.has(slot) }
+  require every slot in found { has_neighbors(grid, found, slot, :forward, depth) }
+  require every slot in found { start.has(slot) or is_led_to(grid, found, slot, :forward) }
+  claim every slot in found { start.has(slot) or grid.depends_on_any(slot, start) }
+  claim every slot: Slot {
+    if grid.level(slot) < depth and grid.depends_on_any(slot, start) { found.has(slot) }
+  }
+
+  grid.rows_rise()
+  grid.rows.links_are_mutual()
+  prove every b in found {
+    start.has(b) or any a in found { grid.precedes(a, b) }
+  }
+
+  prove every slot in found { start.has(slot) or grid.depends_on_any(slot, start) } by {
+    comes_from_start(grid, found, start, slot)
+  }
+
+  prove every lane: Lane {
+    row = grid.rows.row(lane)
+    every j in 0..row.size {
+      every i in 0..j {
+        if found.has(row[i]) and grid.level(row[j]) < depth { found.has(row[j]) }
+      }
+    }
+  } by {
+    row = grid.rows.row(lane)
+    prove every j in 1..row.size { grid.rows.next(row[j - 1], lane) == row[j] }
+    prove every j in 1..row.size {
+      if found.has(row[j - 1]) and grid.level(row[j]) < depth { found.has(row[j]) }
+    }
+  }
+
+  prove every a in found {
+    every b: Slot {
+      if grid.precedes(a, b) and grid.level(b) < depth { found.has(b) }
+    }
+  }
+
+  prove every first in start {
+    every slot: Slot {
+      if grid.level(slot) < depth and grid.depends_on(slot, first) { found.has(slot) }
+    }
+  } by {
+    chain_is_followed(grid, found, depth, slot, first)
+  }
+}
+
+proof fn comes_from_start<Lane: Key + Copy + Owned>(
+  grid: Grid<Lane>,
+  found: Set<Slot>,
+  start: Set<Slot>,
+  slot: Slot,
+) {
+  require found.has(slot)
+  require every b in found {
+    start.has(b) or any a in found { grid.precedes(a, b) }
+  }
+
+  decreases grid.level(slot) + 1
+  claim start.has(slot) or grid.depends_on_any(slot, start)
+
+  prove every a in found {
+    if grid.precedes(a, slot) { grid.depends_on_any(slot, start) }
+  } by {
+    comes_from_start(grid, found, start, a)
+  }
+}
+
+proof fn chain_is_followed<Lane: Key + Copy + Owned>(
+  grid: Grid<Lane>,
+  found: Set<Slot>,
+  depth: Int,
+  later: Slot,
+  earlier: Slot,
+) {
+  require found.has(earlier) and grid.depends_on(later, earlier) and grid.level(later) < depth
+  require every a in found {
+    every b: Slot {
+      if grid.precedes(a, b) and grid.level(b) < depth { found.has(b) }
+    }
+  }
+
+  decreases grid.level(later) + 1
+  claim found.has(later)
+
+  prove every a: Slot {
+    if grid.precedes(a, later) and grid.depends_on(a, earlier) { found.has(a) }
+  } by {
+    chain_is_followed(grid, found, depth, a, earlier)
   }
 }
 

@@ -87,3 +87,46 @@ proof fn Sequence.layer_is_used(self, layer: Int) {
     }
   }
 }
+
+proof fn Sequence.chains_follow_slots(self) {
+  claim every a: Id {
+    every b: Id {
+      @depends_on(a, b)
+        == (@ops.find(a) is some(later)
+          and @ops.find(b) is some(earlier)
+          and @grid.depends_on(later, earlier))
+    }
+  } by {
+    @chain_follows_slots(a, b)
+  }
+}
+
+proof fn Sequence.chain_follows_slots(self, a: Id, b: Id) {
+  decreases @level(a) + 1
+  claim @depends_on(a, b)
+    == (@ops.find(a) is some(later)
+      and @ops.find(b) is some(earlier)
+      and @grid.depends_on(later, earlier))
+
+  @ids_follow_slots()
+  prove every step: Id {
+    if @precedes(step, a) {
+      @depends_on(step, b)
+        == (@ops.find(step) is some(later)
+          and @ops.find(b) is some(earlier)
+          and @grid.depends_on(later, earlier))
+    }
+  } by {
+    @chain_follows_slots(step, b)
+  }
+
+  if @ops.find(a) is some(later) {
+    prove every slot: Slot {
+      if @grid.precedes(slot, later) {
+        @ops.is_used(slot)
+          and @ops.find(@ops.id_at(slot)) == slot
+          and @precedes(@ops.id_at(slot), a)
+      }
+    }
+  }
+}

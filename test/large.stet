@@ -72,6 +72,10 @@ fn mixed() {
     check(sequence.extract(last).size() == sequence.dependencies(last).size + 1, "extract")
   })
 
+  timed("mixed: dependents", () => {
+    check(sequence.dependents(found(sequence.first(0))).size == count, "dependents")
+  })
+
   timed("mixed: remove every third", () => sequence.retain((_, op) => op.value % 3 != 0))
   timed("mixed: list, rebuild and compare", () => {
     check(Numbers.of(sequence.layers().flat_map(layer => copy layer)) == sequence, "equal")
