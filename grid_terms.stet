@@ -56,6 +56,18 @@ internal spec fn Grid.depends_on_any(self, slot: Slot, members: Set<Slot>) -> Bo
   any member in members { @depends_on(slot, member) }
 }
 
+// Whether a slot is outside a block, but has to come after one part of it and before another.
+internal spec fn Grid.interrupts(self, slot: Slot, block: Set<Slot>) -> Bool {
+  not block.has(slot)
+    and @depends_on_any(slot, block)
+    and any member in block { @depends_on(member, slot) }
+}
+
+// Whether a slot is in an earlier layer than a block's last, and doesn't depend on the block.
+internal spec fn Grid.stays_ahead_of(self, slot: Slot, block: Set<Slot>) -> Bool {
+  (any member in block { @level(slot) < @level(member) }) and not @depends_on_any(slot, block)
+}
+
 internal spec fn Grid.is_ahead_of(self, slot: Slot, cut: Cut) -> Bool {
   @level(slot) < cut.layer and not cut.held_back.has(slot)
 }

@@ -385,9 +385,18 @@ pub fn Sequence.retain<T: Owned, Lane: Key + Copy + Owned, E>(
 // the block's last layer, or earlier if that keeps them ahead of what depends on the block.
 pub fn Sequence.replace(edit self, block: [Id], take ops: List<Op<T, Lane>>) -> List<Id>
     fails Refusal {
+  claim succeeds == ((old self).is_block(block) and (old ops).all(op => not op.lanes.is_empty()))
+  claim if fails :empty_block { block.is_empty() }
+  claim if fails :no_lanes { (old ops).any(op => op.lanes.is_empty()) }
+  claim if fails :unknown_id(id) { block.has(id) and not (old self).has(id) }
+  claim if fails :interrupted_by(id) { (old self).interrupts(id, block) }
   claim if fails { identical(self, old self) }
   claim if succeeds {
     @has_added_all(old self, result, old ops) and @has_only_changed(old self, block, result)
+  }
+
+  claim if succeeds {
+    every new in result { @went_in_for(old self, new, block) }
   }
 
   claim if succeeds {
@@ -399,6 +408,7 @@ pub fn Sequence.replace(edit self, block: [Id], take ops: List<Op<T, Lane>>) -> 
   if block.is_empty() { fail :empty_block }
   if ops.any(op => op.lanes.is_empty()) { fail :no_lanes }
   gone = @slots_of(block)
+  proof @block_follows_slots(block, gone)
   cut = reach.cut_for(@grid, gone) catch intruder {
     fail :interrupted_by(@ops.id_at(intruder.slot))
   }
@@ -413,6 +423,13 @@ pub fn Sequence.replace(edit self, block: [Id], take ops: List<Op<T, Lane>>) -> 
     }
   }
 
+  prove every id: Id {
+    if @ops.find(id) is some(slot) and not block.has(id) {
+      @grid.is_ahead_of(slot, cut) == @stays_ahead_of(id, block)
+    }
+  }
+
+  prove @is_block(block)
   ids = @change(gone, cut, ops)
   prove every replaced in block { not @has(replaced) }
   ids
@@ -488,6 +505,7 @@ fn Sequence.slot_of(self, id: Id) -> Slot fails Refusal { @ops.find(id) else fai
 
 fn Sequence.slots_of(self, ids: [Id]) -> Set<Slot> fails Refusal {
   claim fails == ids.any(id => not @has(id))
+  claim if fails { fails :unknown_id(id) and ids.has(id) and not @has(id) }
   claim if succeeds {
     every slot: Slot {
       result.has(slot) == any id in ids { @ops.find(id) == slot }

@@ -106,7 +106,19 @@ fn reach<Lane: Key + Copy + Owned>(
 internal fn cut_for<Lane: Key + Copy + Owned>(grid: Grid<Lane>, block: Set<Slot>) -> Cut
     fails Intruder {
   proved require grid.is_packed()
-  claim if succeeds { grid.is_cut(result) }
+  claim if fails Intruder { slot } { grid.has(slot) and grid.interrupts(slot, block) }
+  claim if succeeds {
+    grid.is_cut(result) and every slot: Slot { not grid.interrupts(slot, block) }
+  }
+
+  claim if succeeds {
+    every slot: Slot {
+      if grid.has(slot) and not block.has(slot) {
+        grid.is_ahead_of(slot, result) == grid.stays_ahead_of(slot, block)
+      }
+    }
+  }
+
   claim if succeeds {
     every member in block {
       every slot: Slot {
@@ -120,12 +132,15 @@ internal fn cut_for<Lane: Key + Copy + Owned>(grid: Grid<Lane>, block: Set<Slot>
 
   var last_layer: Size = 0
   for slot in block { last_layer = max(last_layer, grid.layer(slot)) }
+  prove last_layer == 0 or any member in block { grid.level(member) == last_layer }
 
   held_back = reach(grid, block, :forward, last_layer)
+  proof descendants_are_exact(grid, held_back, block, last_layer)
   if find_intruder(grid, block, held_back) is some(slot) { fail Intruder { slot } }
   cut = Cut { layer: last_layer, held_back }
   proof closed_set_makes_a_cut(grid, cut)
   proof cut_surrounds_block(grid, cut, block)
+  proof nothing_interrupts(grid, block)
   cut
 }
 
@@ -135,6 +150,12 @@ fn find_intruder<Lane: Key + Copy + Owned>(
   block: Set<Slot>,
   dependents: Set<Slot>,
 ) -> Slot? {
+  claim if result is some(other) {
+    dependents.has(other)
+      and not block.has(other)
+      and any slot in block { leads_to(grid, slot, other, :backward) }
+  }
+
   claim if result is none {
     every slot in block { is_undisturbed(grid, slot, block, dependents) }
   }

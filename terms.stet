@@ -28,6 +28,20 @@ pub spec fn Sequence.depends_on(self, later: Id, earlier: Id) -> Bool {
   }
 }
 
+// Whether an operation is outside a block, but has to run after one part of it and before another.
+pub spec fn Sequence.interrupts(self, id: Id, block: [Id]) -> Bool {
+  not block.has(id)
+    and (any member in block { @depends_on(id, member) })
+    and any member in block { @depends_on(member, id) }
+}
+
+// Whether these are one or more operations of the sequence that nothing else interrupts.
+pub spec fn Sequence.is_block(self, ids: [Id]) -> Bool {
+  not ids.is_empty()
+    and (every id in ids { @has(id) })
+    and every id: Id { not @interrupts(id, ids) }
+}
+
 // Whether no operation is listed twice, or after one that's in a later layer.
 pub spec fn Sequence.is_layer_by_layer(self, ids: [Id]) -> Bool {
   every j in 0..ids.size {
@@ -110,6 +124,21 @@ pub spec fn Sequence.stands_in_for(self, before: Sequence<T, Lane>, new: Id, rep
   every id: Id {
     not (before.precedes(id, replaced) and @precedes(new, id))
       and not (before.precedes(replaced, id) and @precedes(id, new))
+  }
+}
+
+// Whether an operation is in an earlier layer than a block's last, and doesn't depend on the block.
+pub spec fn Sequence.stays_ahead_of(self, id: Id, block: [Id]) -> Bool {
+  (any member in block { @level(id) < @level(member) })
+    and every member in block { not @depends_on(id, member) }
+}
+
+// Whether a new operation follows what stays ahead of a block, and precedes the rest.
+pub spec fn Sequence.went_in_for(self, before: Sequence<T, Lane>, new: Id, block: [Id]) -> Bool {
+  every id: Id {
+    if before.has(id) {
+      if before.stays_ahead_of(id, block) { not @precedes(new, id) } else { not @precedes(id, new) }
+    }
   }
 }
 

@@ -338,3 +338,53 @@ proof fn all_are_placed<Lane: Key + Copy + Owned>(
   require every slot in found { slot == start or is_led_to(grid, found, slot, direction) }
   claim every slot in found { slot == start or grid.has(slot) }
 }
+
+// A chain that leaves a block has to come back in by a last step, so it's enough to look at those.
+proof fn nothing_interrupts<Lane: Key + Copy + Owned>(grid: Grid<Lane>, block: Set<Slot>) {
+  require every member in block {
+    every slot: Slot {
+      if grid.precedes(slot, member) { block.has(slot) or not grid.depends_on_any(slot, block) }
+    }
+  }
+
+  claim every slot: Slot { not grid.interrupts(slot, block) }
+
+  prove every member in block {
+    every slot: Slot {
+      if grid.depends_on(member, slot) and grid.depends_on_any(slot, block) { block.has(slot) }
+    }
+  } by {
+    chain_stays_in_block(grid, block, member, slot)
+  }
+}
+
+proof fn chain_stays_in_block<Lane: Key + Copy + Owned>(
+  grid: Grid<Lane>,
+  block: Set<Slot>,
+  later: Slot,
+  earlier: Slot,
+) {
+  require block.has(later)
+    and grid.depends_on(later, earlier)
+    and grid.depends_on_any(earlier, block)
+  require every member in block {
+    every slot: Slot {
+      if grid.precedes(slot, member) { block.has(slot) or not grid.depends_on_any(slot, block) }
+    }
+  }
+
+  decreases grid.level(later) + 1
+  claim block.has(earlier)
+
+  prove every step: Slot {
+    if grid.precedes(step, later) and grid.depends_on(step, earlier) { block.has(earlier) }
+  } by {
+    prove every first in block {
+      if grid.depends_on(earlier, first) { grid.depends_on(step, first) }
+    } by {
+      grid.chains_join(step, earlier, first)
+    }
+
+    chain_stays_in_block(grid, block, step, earlier)
+  }
+}

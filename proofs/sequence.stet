@@ -130,3 +130,22 @@ proof fn Sequence.chain_follows_slots(self, a: Id, b: Id) {
     }
   }
 }
+
+proof fn Sequence.block_follows_slots(self, block: [Id], slots: Set<Slot>) {
+  require every id in block { @has(id) }
+  require every slot: Slot {
+    slots.has(slot) == any id in block { @ops.find(id) == slot }
+  }
+
+  claim every id: Id {
+    @interrupts(id, block) == (@ops.find(id) is some(slot) and @grid.interrupts(slot, slots))
+  }
+
+  claim every id: Id {
+    if @ops.find(id) is some(slot) {
+      @stays_ahead_of(id, block) == @grid.stays_ahead_of(slot, slots)
+    }
+  }
+
+  @chains_follow_slots()
+}

@@ -207,6 +207,20 @@ test "it agrees with the plain version after every edit" (start: Start, edits: E
   for item in pair.plain.items { pair.compare_reach(item.value) }
 }
 
+type ShortStart = List<Lanes> where it.size <= 6
+
+// The edits above pick at most four operations, and seldom ones that are far apart.
+test "every subset is replaced or refused as in the plain version" (start: ShortStart, new: Lanes) {
+  var whole = Pair { real: Sequence.new() }
+  for lanes in start { whole.apply(:append(lanes)) }
+  values = whole.plain.items.map(item => item.value)
+  for subset in 0..(1 << values.size) {
+    var pair = copy whole
+    pair.replace(values.filter(value => ((subset >> value) & 1) == 1), pair.new_items([new]))
+    expect pair.real.layers() == Sequence.of(pair.plain.items).layers()
+  }
+}
+
 fn random_lanes(edit rng: random.Rng) -> Lanes {
   (a, b) = (rng.below(lane_count), rng.below(lane_count))
   if rng.below(3) == 0 { :two(a, b) } else { :one(a) }
