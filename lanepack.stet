@@ -368,9 +368,40 @@ pub fn Sequence.retain<T: Owned, Lane: Key + Copy + Owned, E>(
   edit self,
   keep: fn(Id, Op<T, Lane>) -> Bool fails E,
 ) fails E {
+  claim if fails { identical(self, old self) }
+  claim every id: Id {
+    if @has(id) { (old self).has(id) }
+  }
+
+  // These call `keep`, so they only cover a closure that has no effects.
+  claim fails == any id: Id { (old self).get(id) is some(op) and keep(id, op) fails }
+  claim if succeeds {
+    every id: Id {
+      @has(id) == ((old self).get(id) is some(op) and keep(id, op))
+    }
+  }
+
   var gone = Set<Slot>()
   for layer in 0..@depth() {
-    for slot in @grid.layers.members_of(layer) {
+    invariant every slot in gone { 0 <= @grid.level(slot) < layer }
+    invariant every id: Id {
+      if @ops.find(id) is some(slot) and @level(id) < layer {
+        keep(id, @ops.value_at(slot)) returns is_kept and gone.has(slot) == not is_kept
+      }
+    }
+
+    members = @grid.layers.members_of(layer)
+    for done, slot in members {
+      invariant every other in gone {
+        0 <= @grid.level(other) < layer or members[..done].has(other)
+      }
+
+      invariant every id: Id {
+        if @ops.find(id) is some(other) and (@level(id) < layer or members[..done].has(other)) {
+          keep(id, @ops.value_at(other)) returns is_kept and gone.has(other) == not is_kept
+        }
+      }
+
       if not keep(@ops.id_at(slot), @ops.value_at(slot)) { gone.add(slot) }
     }
   }

@@ -76,7 +76,13 @@ fn mixed() {
     check(sequence.dependents(found(sequence.first(0))).size == count, "dependents")
   })
 
-  timed("mixed: remove every third", () => sequence.retain((_, op) => op.value % 3 != 0))
+  timed("mixed: remove every third", () => {
+    sequence.retain((_, op) => {
+      check(op.value < count, "retain is shown an operation that was added")
+      op.value % 3 != 0
+    })
+  })
+
   timed("mixed: list, rebuild and compare", () => {
     check(Numbers.of(sequence.layers().flat_map(layer => copy layer)) == sequence, "equal")
   })

@@ -1,3 +1,4 @@
+import lanepack { Id }
 import ./helpers { id_of, packed, shown }
 
 fn without(words: Str, gone: Str) -> Text {
@@ -33,4 +34,18 @@ test "retain removes nothing if its closure fails" {
   var sequence = packed("a1 a2")
   expect sequence.retain((_, op) => if op.value == "a2" { fail Stop {} } else { false }) fails Stop
   expect shown(sequence) == "a1 | a2"
+}
+
+test "retain asks about each operation once, layer by layer, and goes by each answer" {
+  var sequence = packed("a1 a2 a3 a4 b1 b2")
+  before = copy sequence
+  var asked = List<Id>()
+  sequence.retain((id, _) => {
+    asked.push(id)
+    asked.size > 2
+  })
+
+  expect asked.size == before.size() and before.ids().all(id => asked.has(id))
+  expect asked.filter_map(id => before.layer_of(id)) == [0, 0, 1, 1, 2, 3]
+  expect shown(sequence) == "a2 b2 | a3 | a4"
 }
