@@ -68,8 +68,22 @@ pub fn Sequence.new() -> Sequence<T, Lane> {
 
 // Packs a list of operations, as if each were appended in turn.
 pub fn Sequence.of(take ops: List<Op<T, Lane>>) -> Sequence<T, Lane> fails Refusal {
+  claim fails == (old ops).any(op => op.lanes.is_empty())
+  claim if succeeds {
+    any ids: List<Id> { result.is_made_of(ids, old ops) }
+  }
+
   var sequence = Sequence<T, Lane>.new()
-  for op in take ops { _ = sequence.append(take op.value, op.lanes) }
+  spec var ids = List<Id>()
+  for done, op in take ops {
+    invariant sequence.is_made_of(ids, (old ops)[..done])
+    invariant every i in 0..done { not (old ops)[i].lanes.is_empty() }
+
+    _id = sequence.append(take op.value, op.lanes)
+    spec ids = ids + [_id]
+  }
+
+  prove sequence.is_made_of(ids, old ops)
   sequence
 }
 
@@ -259,8 +273,30 @@ pub fn Sequence.extract<T: Owned + Copy, Lane: Key + Copy + Owned>(
   self,
   id: Id,
 ) -> Sequence<T, Lane> fails Refusal {
+  claim fails == not @has(id)
+  claim if succeeds {
+    every own: Id {
+      @has_copy_in(own, result) == (own == id or @depends_on(id, own))
+    }
+  }
+
+  claim if succeeds {
+    every twin: Id {
+      if result.has(twin) { result.has_copy_in(twin, self) }
+    }
+  }
+
+  claim if succeeds and @dependencies(id) returns earlier { result.size() == earlier.size + 1 }
+
   ids = @dependencies(id) + [id]
-  Sequence.of(ids.map(each => copy @ops.value_at(@slot_of(each))))
+  proof @dependencies_are_earlier(id)
+  prove @is_layer_by_layer(ids) and @is_closed(ids)
+  ops = ids.map(each => copy @ops.value_at(@slot_of(each)))
+  spec copied = ops
+  prove every i, each in ids { @holds(each, ops[i]) and not ops[i].lanes.is_empty() }
+  extracted = Sequence.of(ops)
+  proof @copies_are_exact(ids, copied, extracted)
+  extracted
 }
 
 // Adds an operation after everything that shares a lane with it.

@@ -110,6 +110,25 @@ pub spec fn Sequence.has_added_all(
     }
 }
 
+// Whether these operations are all that there is, and those that share a lane are in this order.
+pub spec fn Sequence.is_made_of(self, ids: [Id], ops: [Op<T, Lane>]) -> Bool {
+  ids.size == ops.size
+    and (every id: Id { @has(id) == ids.has(id) })
+    and (every i, id in ids { @holds(id, ops[i]) })
+    and every j in 0..ids.size {
+      every i in 0..j { ids[i] != ids[j] and not @precedes(ids[j], ids[i]) }
+    }
+}
+
+// Whether another sequence has a copy of this operation, in the same layer.
+pub spec fn Sequence.has_copy_in(self, id: Id, other: Sequence<T, Lane>) -> Bool {
+  any twin: Id { @is_copied_as(id, other, twin) }
+}
+
+pub spec fn Sequence.is_copied_as(self, id: Id, other: Sequence<T, Lane>, twin: Id) -> Bool {
+  @get(id) is some(op) and other.holds(twin, op) and other.level(twin) == @level(id)
+}
+
 // Whether a new operation follows what was in earlier layers than this one, and precedes the rest.
 pub spec fn Sequence.went_in_at(self, before: Sequence<T, Lane>, new: Id, layer: Int) -> Bool {
   every id: Id {

@@ -149,3 +149,103 @@ proof fn Sequence.block_follows_slots(self, block: [Id], slots: Set<Slot>) {
 
   @chains_follow_slots()
 }
+
+proof fn Sequence.dependencies_are_earlier(self, id: Id) {
+  claim every other: Id {
+    if @depends_on(id, other) { @has(other) and @level(other) < @level(id) }
+  }
+
+  @chains_follow_slots()
+  prove every later: Slot {
+    every earlier: Slot {
+      if @grid.depends_on(later, earlier) { @grid.level(earlier) < @grid.level(later) }
+    }
+  } by {
+    @grid.chains_rise(later, earlier)
+  }
+}
+
+// Whether a list has whatever precedes its members.
+spec fn Sequence.is_closed(self, ids: [Id]) -> Bool {
+  every b in ids {
+    every a: Id {
+      if @precedes(a, b) { ids.has(a) }
+    }
+  }
+}
+
+proof fn Sequence.copies_are_exact(self, ids: [Id], ops: [Op<T, Lane>], other: Sequence<T, Lane>) {
+  require @is_layer_by_layer(ids) and @is_closed(ids)
+  require ids.size == ops.size and every i, id in ids { @holds(id, ops[i]) }
+  require any twins: List<Id> { other.is_made_of(twins, ops) }
+  claim every id: Id { @has_copy_in(id, other) == ids.has(id) }
+  claim every twin: Id {
+    if other.has(twin) { other.has_copy_in(twin, self) }
+  }
+
+  claim other.ops.size() == ids.size
+
+  prove every twins: List<Id> {
+    if other.is_made_of(twins, ops) {
+      (every id: Id { @has_copy_in(id, other) == ids.has(id) })
+        and (every twin: Id {
+          if other.has(twin) { other.has_copy_in(twin, self) }
+        })
+        and other.ops.size() == ids.size
+    }
+  } by {
+    other.ops.size_counts(twins)
+    @is_packed()
+    prove every j in 0..ids.size { other.level(twins[j]) == @level(ids[j]) } by {
+      @copy_keeps_its_layer(ids, ops, other, twins, j)
+    }
+
+    prove every j, id in ids {
+      @is_copied_as(id, other, twins[j]) and other.is_copied_as(twins[j], self, id)
+    }
+
+    prove every j in 0..ids.size {
+      every id: Id {
+        if @is_copied_as(id, other, twins[j]) { id == ids[j] }
+      }
+    } by {
+      prove @uses(id, ops[j].lanes[0]) and @uses(ids[j], ops[j].lanes[0])
+    }
+  }
+}
+
+// An operation and its copy have the same predecessors, which by induction have the same layers.
+proof fn Sequence.copy_keeps_its_layer(
+  self,
+  ids: [Id],
+  ops: [Op<T, Lane>],
+  other: Sequence<T, Lane>,
+  twins: [Id],
+  j: Int,
+) {
+  require @is_layer_by_layer(ids) and @is_closed(ids)
+  require ids.size == ops.size and every i, id in ids { @holds(id, ops[i]) }
+  require other.is_made_of(twins, ops) and 0 <= j < ids.size
+  decreases j
+  claim other.level(twins[j]) == @level(ids[j])
+
+  prove every i in 0..j { other.level(twins[i]) == @level(ids[i]) } by {
+    @copy_keeps_its_layer(ids, ops, other, twins, i)
+  }
+
+  @is_packed()
+  other.is_packed()
+  prove every i in 0..ids.size {
+    every lane: Lane { @uses(ids[i], lane) == other.uses(twins[i], lane) }
+  }
+
+  prove every i in 0..ids.size {
+    if @precedes(ids[i], ids[j]) { i < j and other.precedes(twins[i], twins[j]) }
+  }
+
+  prove every i in 0..ids.size {
+    if other.precedes(twins[i], twins[j]) { i < j and @precedes(ids[i], ids[j]) }
+  }
+
+  prove other.level(twins[j]) >= @level(ids[j])
+}
