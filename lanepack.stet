@@ -5,7 +5,7 @@
 
 pub module
 
-part terms, proofs/sequence
+part terms, proofs/sequence, proofs/equality
 
 import ./grid { Arrival, Cut, Grid, are_distinct, arrives }
 import ./reach
@@ -51,13 +51,31 @@ pub type Sequence<T: Owned, Lane: Key + Copy + Owned> { ops: Slots<Op<T, Lane>>,
 // Two sequences are equal if their layers have equal operations, however they were built.
 pub Sequence<T: Owned + Equal, Lane: Key + Copy + Owned> is Equal {
   fn equals(self, other: Sequence<T, Lane>) -> Bool {
+    claim result == @has_same_layers(other)
+
+    proof @twins_decide(other)
+    prove every id: Id {
+      if @ops.find(id) is some(slot) { @ops.id_at(slot) == id }
+    }
+
     @size() == other.size() and every layer in 0..@depth() {
-      @grid.layers.members_of(layer).all(slot => {
-        op = @ops.value_at(slot)
-        other.grid.at(layer, op.lanes[0]) is some(twin) and other.ops.value_at(twin) == op
-      })
+      @grid.layers.members_of(layer).all(slot => @finds_twin(slot, other))
     }
   }
+}
+
+fn Sequence.finds_twin<T: Owned + Equal, Lane: Key + Copy + Owned>(
+  self,
+  slot: Slot,
+  other: Sequence<T, Lane>,
+) -> Bool {
+  claim result == @has_twin_in(@ops.id_at(slot), other)
+
+  op = @ops.value_at(slot)
+  found = other.grid.at(@grid.layer(slot), op.lanes[0])
+  prove @get(@ops.id_at(slot)) == op and op.lanes.has(op.lanes[0])
+  prove if found is some(twin) { other.ops.find(other.ops.id_at(twin)) == twin }
+  found is some(twin) and other.ops.value_at(twin) == op
 }
 
 pub fn Sequence.new() -> Sequence<T, Lane> {

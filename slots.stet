@@ -128,3 +128,19 @@ internal proof fn Slots.size_counts(self, ids: [Id]) {
   prove every slot in used { ids.has(@id_at(Size(slot))) }
   pigeonhole(used, slot => slot, ids.map(id => Int(id.slot)))
 }
+
+// The ids that are in use. Unlike a list that code builds, it can't run out of room.
+internal spec fn Slots.ids(self) -> [Id] {
+  claim result.all_distinct(id => id) and every id: Id { result.has(id) == (@find(id) is not none) }
+
+  @ids_below(@entries.size)
+}
+
+spec fn Slots.ids_below(self, end: Size) -> [Id] {
+  require end <= @entries.size
+  claim result.all_distinct(id => id)
+  claim every id: Id { result.has(id) == (id.slot < end and @find(id) is not none) }
+
+  if end == 0 { return [] }
+  @ids_below(end - 1) + if @is_used(end - 1) { [@id_at(end - 1)] } else { [] }
+}

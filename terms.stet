@@ -129,6 +129,33 @@ pub spec fn Sequence.is_copied_as(self, id: Id, other: Sequence<T, Lane>, twin: 
   @get(id) is some(op) and other.holds(twin, op) and other.level(twin) == @level(id)
 }
 
+// Whether each layer of either sequence has an equal of every operation in that layer of the other.
+pub spec fn Sequence.has_same_layers<T: Owned + Equal, Lane: Key + Copy + Owned>(
+  self,
+  other: Sequence<T, Lane>,
+) -> Bool {
+  @is_within(other) and other.is_within(self)
+}
+
+pub spec fn Sequence.is_within<T: Owned + Equal, Lane: Key + Copy + Owned>(
+  self,
+  other: Sequence<T, Lane>,
+) -> Bool {
+  every id: Id {
+    if @has(id) { @has_twin_in(id, other) }
+  }
+}
+
+pub spec fn Sequence.has_twin_in<T: Owned + Equal, Lane: Key + Copy + Owned>(
+  self,
+  id: Id,
+  other: Sequence<T, Lane>,
+) -> Bool {
+  any twin: Id {
+    other.get(twin) == @get(id) and other.level(twin) == @level(id)
+  }
+}
+
 // Whether a new operation follows what was in earlier layers than this one, and precedes the rest.
 pub spec fn Sequence.went_in_at(self, before: Sequence<T, Lane>, new: Id, layer: Int) -> Bool {
   every id: Id {
