@@ -159,10 +159,33 @@ pub fn Sequence.ids(self) -> List<Id> {
 pub fn Sequence.layers<T: Owned + Copy, Lane: Key + Copy + Owned + Ordered>(
   self,
 ) -> List<List<Op<T, Lane>>> {
-  List.filled_by(@depth(), layer => {
-    ops = @grid.layers.members_of(layer).map(slot => copy @ops.value_at(slot))
-    ops.sorted_by(op => op.lanes[0])
-  })
+  claim result.size == @depth() and every layer, ops in result { @is_sorted_layer(layer, ops) }
+
+  List.filled_by(@depth(), layer => @sorted_layer(layer))
+}
+
+fn Sequence.sorted_layer<T: Owned + Copy, Lane: Key + Copy + Owned + Ordered>(
+  self,
+  layer: Int,
+) -> List<Op<T, Lane>> {
+  claim @is_sorted_layer(layer, result)
+
+  members = @grid.layers.members_of(layer)
+  ops = members.map(slot => copy @ops.value_at(slot))
+  proof @is_packed()
+  prove every i, slot in members {
+    @holds(@ops.id_at(slot), ops[i])
+      and @level(@ops.id_at(slot)) == layer
+      and not ops[i].lanes.is_empty()
+      and @uses(@ops.id_at(slot), ops[i].lanes[0])
+  }
+
+  prove ops.all_distinct(op => op.lanes[0])
+  spec unsorted = ops
+  sorted = ops.sorted_by(op => op.lanes[0])
+  proof permutation_distinct(sorted, unsorted, op => op.lanes.first())
+  proof permutation_has_same_items(sorted, unsorted)
+  sorted
 }
 
 // Returns the operation that occupies a lane in a layer.

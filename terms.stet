@@ -156,6 +156,25 @@ pub spec fn Sequence.has_twin_in<T: Owned + Equal, Lane: Key + Copy + Owned>(
   }
 }
 
+// Whether these are just the operations of a layer, each once, in the order of their first lanes.
+pub spec fn Sequence.is_sorted_layer<T: Owned, Lane: Key + Copy + Owned + Ordered>(
+  self,
+  layer: Int,
+  ops: [Op<T, Lane>],
+) -> Bool {
+  (every op in ops {
+    not op.lanes.is_empty() and any id: Id { @holds(id, op) and @level(id) == layer }
+  })
+    and (every id: Id {
+      if @has(id) and @level(id) == layer {
+        any op in ops { @holds(id, op) }
+      }
+    })
+    and every j in 0..ops.size {
+      every i in 0..j { ops[i].lanes[0] < ops[j].lanes[0] }
+    }
+}
+
 // Whether a new operation follows what was in earlier layers than this one, and precedes the rest.
 pub spec fn Sequence.went_in_at(self, before: Sequence<T, Lane>, new: Id, layer: Int) -> Bool {
   every id: Id {
