@@ -5,7 +5,7 @@
 
 pub module
 
-part terms, proofs/sequence, proofs/equality
+part terms, proofs/sequence, proofs/equality, proofs/lane_order
 
 import ./grid { Arrival, Cut, Grid, are_distinct, arrives }
 import ./reach

@@ -30,6 +30,15 @@ pub proof fn ids_in_use_have_been_issued(sequence: Numbers, id: Id) {
   claim sequence.has_issued(id)
 }
 
+// The order on each lane settles the layers, whichever edits led to it. So it makes no difference
+// in what order independent operations came, or what has been inserted, removed or replaced since.
+pub fn same_lanes_make_equal_layers(a: Numbers, b: Numbers) -> Bool {
+  claim if a.has_same_lanes(b) { result }
+
+  proof if a.has_same_lanes(b) { a.lanes_decide_layers(b) }
+  a == b
+}
+
 // Swapping two neighbors that share no lane leaves every operation in the layer that it had.
 pub fn swap_is_harmless(ops: [Op<Int, Int>], at: Size) -> ProofOnly<Bool> {
   require at + 1 < ops.size

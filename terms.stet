@@ -129,6 +129,21 @@ pub spec fn Sequence.is_copied_as(self, id: Id, other: Sequence<T, Lane>, twin: 
   @get(id) is some(op) and other.holds(twin, op) and other.level(twin) == @level(id)
 }
 
+// The operation at a position within a lane.
+pub spec fn Sequence.op_on(self, lane: Lane, position: Int) -> Op<T, Lane>? {
+  @get(try @nth(lane, position))
+}
+
+// Whether each lane has equal operations in the same order in both sequences.
+pub spec fn Sequence.has_same_lanes<T: Owned + Equal, Lane: Key + Copy + Owned>(
+  self,
+  other: Sequence<T, Lane>,
+) -> Bool {
+  every lane: Lane {
+    every position: Size { @op_on(lane, position) == other.op_on(lane, position) }
+  }
+}
+
 // Whether each layer of either sequence has an equal of every operation in that layer of the other.
 pub spec fn Sequence.has_same_layers<T: Owned + Equal, Lane: Key + Copy + Owned>(
   self,

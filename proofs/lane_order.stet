@@ -1,0 +1,198 @@
+// The order on each lane settles every layer, by induction on the layers.
+part of lanepack
+
+internal proof fn Sequence.lanes_decide_layers<T: Owned + Equal, Lane: Key + Copy + Owned>(
+  self,
+  other: Sequence<T, Lane>,
+) {
+  require @has_same_lanes(other)
+  claim @has_same_layers(other)
+
+  @rows_match(other)
+  other.rows_match(self)
+  @all_have_twins(other)
+  other.all_have_twins(self)
+}
+
+// This is `has_same_lanes`, in terms of slots.
+spec fn Sequence.has_same_rows<T: Owned + Equal, Lane: Key + Copy + Owned>(
+  self,
+  other: Sequence<T, Lane>,
+) -> Bool {
+  every lane: Lane {
+    (row, other_row) = (@grid.rows.row(lane), other.grid.rows.row(lane))
+    row.size == other_row.size
+      and every at in 0..row.size { @ops.get(row[at]) == other.ops.get(other_row[at]) }
+  }
+}
+
+proof fn Sequence.rows_match<T: Owned + Equal, Lane: Key + Copy + Owned>(
+  self,
+  other: Sequence<T, Lane>,
+) {
+  require @has_same_lanes(other)
+  claim @has_same_rows(other)
+
+  @grid.rows_rise()
+  other.grid.rows_rise()
+  prove every lane: Lane {
+    (row, other_row) = (@grid.rows.row(lane), other.grid.rows.row(lane))
+    row.size == other_row.size
+      and every at in 0..row.size { @ops.get(row[at]) == other.ops.get(other_row[at]) }
+  } by {
+    (row, other_row) = (@grid.rows.row(lane), other.grid.rows.row(lane))
+    prove every at in 0..row.size {
+      @op_on(lane, at) is not none and @op_on(lane, at) == @ops.get(row[at])
+    }
+
+    prove every at in 0..other_row.size {
+      other.op_on(lane, at) is not none and other.op_on(lane, at) == other.ops.get(other_row[at])
+    }
+
+    prove @op_on(lane, row.size) is none and other.op_on(lane, other_row.size) is none
+    prove row.size == other_row.size
+  }
+}
+
+// Whether the operations in this sequence's first layers have the same layers in the other.
+spec fn Sequence.agrees_below(self, other: Sequence<T, Lane>, end: Int) -> Bool {
+  every lane: Lane {
+    every at, slot in @grid.rows.row(lane) {
+      if @grid.level(slot) < end {
+        other.grid.rows.row(lane).get(at) is some(twin)
+          and other.grid.level(twin) == @grid.level(slot)
+      }
+    }
+  }
+}
+
+proof fn Sequence.all_have_twins<T: Owned + Equal, Lane: Key + Copy + Owned>(
+  self,
+  other: Sequence<T, Lane>,
+) {
+  require @has_same_rows(other) and other.has_same_rows(self)
+  claim @is_within(other)
+
+  @layers_agree_below(other, @depth())
+  other.grid.rows_rise()
+  prove every id: Id {
+    if @has(id) { @has_twin_in(id, other) }
+  } by {
+    if @ops.find(id) is some(slot) {
+      lane = @ops.value_at(slot).lanes[0]
+      prove @grid.rows.uses(slot, lane)
+      if @grid.rows.row(lane).find(slot) is some(at) {
+        twin = other.grid.rows.row(lane)[at]
+        prove other.get(other.ops.id_at(twin)) == @get(id)
+          and other.level(other.ops.id_at(twin)) == @level(id)
+      }
+    }
+  }
+}
+
+proof fn Sequence.layers_agree_below<T: Owned + Equal, Lane: Key + Copy + Owned>(
+  self,
+  other: Sequence<T, Lane>,
+  end: Size,
+) {
+  require @has_same_rows(other) and other.has_same_rows(self)
+  decreases end
+  claim @agrees_below(other, end) and other.agrees_below(self, end)
+
+  @grid.rows_rise()
+  other.grid.rows_rise()
+  if end > 0 {
+    @layers_agree_below(other, end - 1)
+    @next_layer_agrees(other, end - 1)
+    other.next_layer_agrees(self, end - 1)
+  }
+}
+
+proof fn Sequence.next_layer_agrees<T: Owned + Equal, Lane: Key + Copy + Owned>(
+  self,
+  other: Sequence<T, Lane>,
+  layer: Size,
+) {
+  require @has_same_rows(other) and @agrees_below(other, layer) and other.agrees_below(self, layer)
+  claim @agrees_below(other, layer + 1)
+
+  prove every lane: Lane {
+    every at, slot in @grid.rows.row(lane) {
+      if @grid.level(slot) == layer {
+        other.grid.rows.row(lane).get(at) is some(twin) and other.grid.level(twin) == layer
+      }
+    }
+  } by {
+    @twin_is_level(other, layer, lane, at)
+  }
+}
+
+// An operation in this layer is the first that's left on each of its lanes, once the earlier layers
+// are set aside. In the other sequence, an equal operation is then the first that's left on each.
+// Those all share the same lanes, so they're one operation, and nothing holds it in a later layer.
+proof fn Sequence.twin_is_level<T: Owned + Equal, Lane: Key + Copy + Owned>(
+  self,
+  other: Sequence<T, Lane>,
+  layer: Size,
+  lane: Lane,
+  at: Int,
+) {
+  require @has_same_rows(other) and @agrees_below(other, layer) and other.agrees_below(self, layer)
+  require @grid.rows.row(lane).get(at) is some(slot) and @grid.level(slot) == layer
+  claim other.grid.rows.row(lane).get(at) is some(twin) and other.grid.level(twin) == layer
+
+  (slot, twin) = (@grid.rows.row(lane)[at], other.grid.rows.row(lane)[at])
+  @twin_is_first_left(other, layer, lane, at)
+  prove every second: Lane {
+    other.grid.rows.uses(twin, second) == @grid.rows.uses(slot, second)
+  }
+
+  prove every second: Lane {
+    if other.grid.rows.uses(twin, second) { other.is_first_left(twin, second, layer) }
+  } by {
+    if @grid.rows.row(second).find(slot) is some(place) {
+      rival = other.grid.rows.row(second)[place]
+      @twin_is_first_left(other, layer, second, place)
+      prove other.grid.rows.uses(rival, lane)
+      prove other.grid.level(rival) == other.grid.level(twin)
+    }
+  }
+
+  prove every second: Lane {
+    if other.grid.rows.previous(twin, second) is some(earlier) {
+      other.grid.rows.uses(twin, second)
+        and other.grid.rows.uses(earlier, second)
+        and other.grid.level(earlier) < layer
+    }
+  }
+}
+
+// Whether no slot on a lane is in this layer or a later one, and ahead of this slot.
+spec fn Sequence.is_first_left(self, slot: Slot, lane: Lane, layer: Int) -> Bool {
+  @grid.level(slot) >= layer and every rival: Slot {
+    if @grid.rows.uses(rival, lane) and @grid.level(rival) >= layer {
+      @grid.level(rival) >= @grid.level(slot)
+    }
+  }
+}
+
+proof fn Sequence.twin_is_first_left<T: Owned + Equal, Lane: Key + Copy + Owned>(
+  self,
+  other: Sequence<T, Lane>,
+  layer: Size,
+  lane: Lane,
+  at: Int,
+) {
+  require @has_same_rows(other) and @agrees_below(other, layer) and other.agrees_below(self, layer)
+  require @grid.rows.row(lane).get(at) is some(slot) and @grid.level(slot) == layer
+  claim other.grid.rows.row(lane).get(at) is some(twin) and other.is_first_left(twin, lane, layer)
+
+  @grid.rows_rise()
+  other.grid.rows_rise()
+  (row, other_row) = (@grid.rows.row(lane), other.grid.rows.row(lane))
+  prove every i in 0..at {
+    @grid.level(row[i]) < layer and other.grid.level(other_row[i]) < layer
+  }
+
+  prove other.grid.level(other_row[at]) >= layer
+}
