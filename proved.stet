@@ -1,5 +1,7 @@
 // The laws of the package, in terms of what its users can call. This file is only here for its
 // proofs, and users can't import it.
+part proofs/proved
+
 import ./lanepack { Id, Op, Sequence }
 
 type Numbers = Sequence<Int, Int>
@@ -37,6 +39,15 @@ pub fn same_lanes_make_equal_layers(a: Numbers, b: Numbers) -> Bool {
 
   proof if a.has_same_lanes(b) { a.lanes_decide_layers(b) }
   a == b
+}
+
+// Two sequences are equal just when `layers` returns equal lists.
+pub fn equality_agrees_with_layers(a: Numbers, b: Numbers) -> Bool {
+  claim result
+
+  (left, right) = (a.layers(), b.layers())
+  proof listings_agree(a, left, b, right)
+  (a == b) == (left == right)
 }
 
 // Swapping two neighbors that share no lane leaves every operation in the layer that it had.
