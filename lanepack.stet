@@ -91,6 +91,8 @@ pub fn Sequence.of(take ops: List<Op<T, Lane>>) -> Sequence<T, Lane> fails Refus
     any ids: List<Id> { result.is_made_of(ids, old ops) }
   }
 
+  claim if succeeds { result.has_lanes_of(old ops) }
+
   var sequence = Sequence<T, Lane>.new()
   spec var ids = List<Id>()
   for done, op in take ops {
@@ -101,7 +103,7 @@ pub fn Sequence.of(take ops: List<Op<T, Lane>>) -> Sequence<T, Lane> fails Refus
     spec ids = ids + [_id]
   }
 
-  prove sequence.is_made_of(ids, old ops)
+  proof sequence.lanes_follow_list(ids, old ops)
   sequence
 }
 

@@ -2,7 +2,7 @@
 // proofs, and users can't import it.
 part proofs/proved
 
-import ./lanepack { Id, Op, Sequence }
+import ./lanepack { Id, Op, Sequence, on_lane }
 
 type Numbers = Sequence<Int, Int>
 
@@ -48,6 +48,26 @@ pub fn equality_agrees_with_layers(a: Numbers, b: Numbers) -> Bool {
   (left, right) = (a.layers(), b.layers())
   proof listings_agree(a, left, b, right)
   (a == b) == (left == right)
+}
+
+// A list's operations can be put in any order that leaves each lane's order alone.
+pub fn reordering_is_harmless(ops: [Op<Int, Int>], reordered: [Op<Int, Int>]) -> Bool {
+  proved require every lane: Int { on_lane(ops, lane) == on_lane(reordered, lane) }
+  claim if succeeds { result }
+
+  same_lanes_make_equal_layers(Numbers.of(ops), Numbers.of(reordered))
+}
+
+// Swapping two neighbors that share no lane is one such reordering, and so is any series of swaps.
+pub proof fn swap_leaves_lanes_alone(
+  before: [Op<Int, Int>],
+  a: Op<Int, Int>,
+  b: Op<Int, Int>,
+  after: [Op<Int, Int>],
+  lane: Int,
+) {
+  require not share_a_lane(a, b)
+  claim on_lane(before + [a, b] + after, lane) == on_lane(before + [b, a] + after, lane)
 }
 
 // Swapping two neighbors that share no lane leaves every operation in the layer that it had.

@@ -134,6 +134,23 @@ pub spec fn Sequence.op_on(self, lane: Lane, position: Int) -> Op<T, Lane>? {
   @get(try @nth(lane, position))
 }
 
+// The operations of a list that use a lane, in order.
+pub spec fn on_lane<T: Owned, Lane: Equal + Owned>(
+  ops: [Op<T, Lane>],
+  lane: Lane,
+) -> [Op<T, Lane>] {
+  ops.filter(op => op.lanes.has(lane))
+}
+
+// Whether each lane has just those of these operations that use it, in this order.
+pub spec fn Sequence.has_lanes_of(self, ops: [Op<T, Lane>]) -> Bool {
+  every lane: Lane {
+    every position: Size {
+      identical(@op_on(lane, position), on_lane(ops, lane).get(position))
+    }
+  }
+}
+
 // Whether each lane has equal operations in the same order in both sequences.
 pub spec fn Sequence.has_same_lanes<T: Owned + Equal, Lane: Key + Copy + Owned>(
   self,

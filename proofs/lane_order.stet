@@ -196,3 +196,57 @@ proof fn Sequence.twin_is_first_left<T: Owned + Equal, Lane: Key + Copy + Owned>
 
   prove other.grid.level(other_row[at]) >= layer
 }
+
+proof fn Sequence.lanes_follow_list(self, ids: [Id], ops: [Op<T, Lane>]) {
+  require @is_made_of(ids, ops)
+  claim @has_lanes_of(ops)
+
+  prove every lane: Lane {
+    every position: Size {
+      identical(@op_on(lane, position), on_lane(ops, lane).get(position))
+    }
+  } by {
+    @lane_follows_list(ids, ops, lane)
+    @filters_agree(ids, ops, lane)
+  }
+}
+
+// Both lists have the lane's operations, in rising layers.
+proof fn Sequence.lane_follows_list(self, ids: [Id], ops: [Op<T, Lane>], lane: Lane) {
+  require @is_made_of(ids, ops)
+  claim @grid.rows.row(lane).map(slot => @ops.id_in(slot))
+    == ids.filter(id => @uses(id, lane)).map(id => some(id))
+
+  @grid.rows_rise()
+  @is_packed()
+  row = @grid.rows.row(lane)
+  users = ids.filter(id => @uses(id, lane))
+  prove every j in 0..ids.size {
+    every i in 0..j {
+      if @uses(ids[i], lane) and @uses(ids[j], lane) { @level(ids[i]) < @level(ids[j]) }
+    }
+  }
+
+  prove every j in 0..users.size {
+    every i in 0..j { @level(users[i]) < @level(users[j]) }
+  }
+
+  slots = users.map(id => @ops.find(id) else 0)
+  prove every slot in slots { row.has(slot) }
+  prove every slot in row { users.has(@ops.id_at(slot)) and slots.has(slot) }
+  same_members_sorted(row, slots, (a, b) => @grid.level(a) < @grid.level(b))
+}
+
+proof fn Sequence.filters_agree(self, ids: [Id], ops: [Op<T, Lane>], lane: Lane) {
+  spec users = ids.filter(id => @uses(id, lane))
+
+  require ids.size == ops.size and every i, id in ids { @holds(id, ops[i]) }
+  decreases ids.size
+
+  claim users.size == on_lane(ops, lane).size
+  claim every i, id in users { @holds(id, on_lane(ops, lane)[i]) }
+
+  if ids.size > 0 {
+    @filters_agree(ids[..ids.size - 1], ops[..ids.size - 1], lane)
+  }
+}
