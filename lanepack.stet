@@ -59,7 +59,7 @@ pub Sequence<T: Owned + Equal, Lane: Key + Copy + Owned> is Equal {
     }
 
     @size() == other.size() and every layer in 0..@depth() {
-      @grid.layers.members_of(layer).all(slot => @finds_twin(slot, other))
+      @grid.layers.members_of(layer).all(slot => @finds_twin(slot, layer, other))
     }
   }
 }
@@ -67,12 +67,13 @@ pub Sequence<T: Owned + Equal, Lane: Key + Copy + Owned> is Equal {
 fn Sequence.finds_twin<T: Owned + Equal, Lane: Key + Copy + Owned>(
   self,
   slot: Slot,
+  layer: Size,
   other: Sequence<T, Lane>,
 ) -> Bool {
-  claim result == @has_twin_in(@ops.id_at(slot), other)
+  claim if @grid.level(slot) == layer { result == @has_twin_in(@ops.id_at(slot), other) }
 
   op = @ops.value_at(slot)
-  found = other.grid.at(@grid.layer(slot), op.lanes[0])
+  found = other.grid.at(layer, op.lanes[0])
   prove @get(@ops.id_at(slot)) == op and op.lanes.has(op.lanes[0])
   prove if found is some(twin) { other.ops.find(other.ops.id_at(twin)) == twin }
   found is some(twin) and other.ops.value_at(twin) == op
