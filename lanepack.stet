@@ -294,9 +294,11 @@ pub fn Sequence.dependencies(self, id: Id) -> List<Id> fails Refusal {
     every other: Id { result.has(other) == @depends_on(id, other) }
   }
 
-  proof @ids_follow_slots()
+  found = reach.reached_from(@grid, @slot_of(id), :backward)
+  ids = @ids_at(found)
+  proof @dependencies_follow_slots(id, ids, found)
   proof @chains_follow_slots()
-  @ids_at(reach.reached_from(@grid, @slot_of(id), :backward))
+  ids
 }
 
 // Returns all that depends on an operation, directly or not, layer by layer.

@@ -249,3 +249,23 @@ proof fn Sequence.copy_keeps_its_layer(
 
   prove other.level(twins[j]) >= @level(ids[j])
 }
+
+proof fn Sequence.dependencies_follow_slots(self, id: Id, ids: [Id], found: [Slot]) {
+  require every other: Id {
+    ids.has(other) == (@ops.find(other) is some(slot) and found.has(slot))
+  }
+
+  require every slot in found { @ops.is_used(slot) }
+  require @ops.find(id) is some(start) and every a: Slot {
+    found.has(a) == any b: Slot { (b == start or found.has(b)) and @grid.precedes(a, b) }
+  }
+
+  claim @are_dependencies(ids, id)
+
+  @ids_follow_slots()
+
+  // This names the id of each slot that the proof may need.
+  prove every slot in found {
+    @ops.find(@ops.id_at(slot)) == slot and ids.has(@ops.id_at(slot))
+  }
+}
