@@ -54,9 +54,6 @@ pub Sequence<T: Owned + Equal, Lane: Key + Copy + Owned> is Equal {
     claim result == @has_same_layers(other)
 
     proof @twins_decide(other)
-    prove every id: Id {
-      if @ops.find(id) is some(slot) { @ops.id_at(slot) == id }
-    }
 
     @size() == other.size() and every layer in 0..@depth() {
       @grid.layers.members_of(layer).all(slot => @finds_twin(slot, layer, other))
@@ -74,7 +71,6 @@ fn Sequence.finds_twin<T: Owned + Equal, Lane: Key + Copy + Owned>(
 
   op = @ops.value_at(slot)
   found = other.grid.at(layer, op.lanes[0])
-  prove @get(@ops.id_at(slot)) == op and op.lanes.has(op.lanes[0])
   prove if found is some(twin) { other.ops.find(other.ops.id_at(twin)) == twin }
   found is some(twin) and other.ops.value_at(twin) == op
 }
@@ -149,7 +145,6 @@ pub fn Sequence.ids(self) -> List<Id> {
   var ids = List<Id>()
   for layer in 0..@depth() {
     invariant every id: Id { ids.has(id) == (0 <= @level(id) < layer) }
-    invariant @is_layer_by_layer(ids)
 
     ids.append(@layer(layer))
   }
@@ -336,10 +331,8 @@ pub fn Sequence.extract<T: Owned + Copy, Lane: Key + Copy + Owned>(
 
   ids = @dependencies(id) + [id]
   proof @dependencies_are_earlier(id)
-  prove @is_layer_by_layer(ids) and @is_closed(ids)
   ops = ids.map(each => copy @ops.value_at(@slot_of(each)))
   spec copied = ops
-  prove every i, each in ids { @holds(each, ops[i]) and not ops[i].lanes.is_empty() }
   extracted = Sequence.of(ops)
   proof @copies_are_exact(ids, copied, extracted)
   extracted
@@ -542,7 +535,6 @@ pub fn Sequence.replace(edit self, block: [Id], take ops: List<Op<T, Lane>>) -> 
     }
   }
 
-  prove @is_block(block)
   ids = @change(gone, cut, ops)
   prove every replaced in block { not @has(replaced) }
   ids

@@ -111,19 +111,12 @@ internal proof fn Slots.size_counts(self, ids: [Id]) {
   claim ids.size == @size()
 
   used = range_list(0, @entries.size).filter(slot => @entries[slot].value is not none)
-  prove every n in 0..=@entries.size {
-    range_list(0, n).count(slot => @entries[slot].value is not none)
-      == n - @entries[..n].count(entry => entry.value is none)
-  }
 
-  prove used.size == @size()
-  prove every id in ids { @find(id) == id.slot and id == @id_at(id.slot) }
-  prove ids.all_distinct(id => Int(id.slot))
   prove every slot in 0..@entries.size {
     if @is_used(slot) { used.has(slot) }
   }
 
-  prove every id in ids { used.has(id.slot) }
+  // Each id has its own slot, and each slot in use has its own id.
   pigeonhole(ids, id => Int(id.slot), used)
   prove every slot in used { ids.has(@id_at(Size(slot))) }
   pigeonhole(used, slot => slot, ids.map(id => Int(id.slot)))

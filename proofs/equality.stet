@@ -40,8 +40,6 @@ proof fn Sequence.twins_are_distinct<T: Owned + Equal, Lane: Key + Copy + Owned>
     every b in ids {
       if @twin_of(a, other) == @twin_of(b, other) { a == b }
     }
-  } by {
-    prove @get(a) is some(op) and @uses(a, op.lanes[0]) and @uses(b, op.lanes[0])
   }
 
   pigeonhole(ids, id => @twin_of(id, other) else id, twins)

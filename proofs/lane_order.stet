@@ -9,8 +9,9 @@ internal proof fn Sequence.lanes_decide_layers<T: Owned + Equal, Lane: Key + Cop
   claim @has_same_layers(other)
 
   @rows_match(other)
-  other.rows_match(self)
   @all_have_twins(other)
+
+  // This is the same argument from the other side.
   other.all_have_twins(self)
 }
 
@@ -33,24 +34,14 @@ proof fn Sequence.rows_match<T: Owned + Equal, Lane: Key + Copy + Owned>(
   require @has_same_lanes(other)
   claim @has_same_rows(other)
 
-  @grid.rows_rise()
-  other.grid.rows_rise()
   prove every lane: Lane {
     (row, other_row) = (@grid.rows.row(lane), other.grid.rows.row(lane))
     row.size == other_row.size
       and every at in 0..row.size { @ops.get(row[at]) == other.ops.get(other_row[at]) }
   } by {
     (row, other_row) = (@grid.rows.row(lane), other.grid.rows.row(lane))
-    prove every at in 0..row.size {
-      @op_on(lane, at) is not none and @op_on(lane, at) == @ops.get(row[at])
-    }
-
-    prove every at in 0..other_row.size {
-      other.op_on(lane, at) is not none and other.op_on(lane, at) == other.ops.get(other_row[at])
-    }
 
     prove @op_on(lane, row.size) is none and other.op_on(lane, other_row.size) is none
-    prove row.size == other_row.size
   }
 }
 
@@ -74,7 +65,6 @@ proof fn Sequence.all_have_twins<T: Owned + Equal, Lane: Key + Copy + Owned>(
   claim @is_within(other)
 
   @layers_agree_below(other, @depth())
-  other.grid.rows_rise()
   prove every id: Id {
     if @has(id) { @has_twin_in(id, other) }
   } by {
@@ -99,11 +89,11 @@ proof fn Sequence.layers_agree_below<T: Owned + Equal, Lane: Key + Copy + Owned>
   decreases end
   claim @agrees_below(other, end) and other.agrees_below(self, end)
 
-  @grid.rows_rise()
-  other.grid.rows_rise()
   if end > 0 {
     @layers_agree_below(other, end - 1)
     @next_layer_agrees(other, end - 1)
+
+    // This is the same argument from the other side.
     other.next_layer_agrees(self, end - 1)
   }
 }
@@ -193,8 +183,6 @@ proof fn Sequence.twin_is_first_left<T: Owned + Equal, Lane: Key + Copy + Owned>
   prove every i in 0..at {
     @grid.level(row[i]) < layer and other.grid.level(other_row[i]) < layer
   }
-
-  prove other.grid.level(other_row[at]) >= layer
 }
 
 proof fn Sequence.lanes_follow_list(self, ids: [Id], ops: [Op<T, Lane>]) {

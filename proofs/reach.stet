@@ -59,12 +59,6 @@ proof fn closed_set_makes_a_cut<Lane: Key + Copy + Owned>(grid: Grid<Lane>, cut:
     prove every j in 1..row.size {
       if grid.is_ahead_of(row[j], cut) { grid.is_ahead_of(row[j - 1], cut) }
     }
-
-    prove every j in 0..row.size {
-      every i in 0..j {
-        if grid.is_ahead_of(row[j], cut) { grid.is_ahead_of(row[i], cut) }
-      }
-    }
   }
 }
 
@@ -223,7 +217,6 @@ proof fn leads_to_start<Lane: Key + Copy + Owned>(
     if grid.precedes(slot, b) { grid.depends_on(start, slot) }
   } by {
     leads_to_start(grid, found, start, b)
-    prove grid.depends_on(b, slot)
     if b != start { grid.chains_join(start, b, slot) }
   }
 }
@@ -265,12 +258,6 @@ proof fn descendants_are_exact<Lane: Key + Copy + Owned>(
     prove every j in 1..row.size { grid.rows.next(row[j - 1], lane) == row[j] }
     prove every j in 1..row.size {
       if found.has(row[j - 1]) and grid.level(row[j]) < depth { found.has(row[j]) }
-    }
-  }
-
-  prove every a in found {
-    every b: Slot {
-      if grid.precedes(a, b) and grid.level(b) < depth { found.has(b) }
     }
   }
 

@@ -235,9 +235,6 @@ proof fn Sequence.copy_keeps_its_layer(
 
   @is_packed()
   other.is_packed()
-  prove every i in 0..ids.size {
-    every lane: Lane { @uses(ids[i], lane) == other.uses(twins[i], lane) }
-  }
 
   prove every i in 0..ids.size {
     if @precedes(ids[i], ids[j]) { i < j and other.precedes(twins[i], twins[j]) }
@@ -246,8 +243,6 @@ proof fn Sequence.copy_keeps_its_layer(
   prove every i in 0..ids.size {
     if other.precedes(twins[i], twins[j]) { i < j and @precedes(ids[i], ids[j]) }
   }
-
-  prove other.level(twins[j]) >= @level(ids[j])
 }
 
 proof fn Sequence.dependencies_follow_slots(self, id: Id, ids: [Id], found: [Slot]) {
