@@ -34,9 +34,11 @@ pub proof fn ids_in_use_have_been_issued(sequence: Numbers, id: Id) {
 
 // The order on each lane settles the layers, whichever edits led to it. So it makes no difference
 // in what order independent operations came, or what has been inserted, removed or replaced since.
+// And sequences that differ on some lane are never equal.
 pub fn same_lanes_make_equal_layers(a: Numbers, b: Numbers) -> Bool {
-  claim if a.has_same_lanes(b) { result }
+  claim result == a.has_same_lanes(b)
 
+  proof if a.has_same_layers(b) { a.layers_decide_lanes(b) }
   proof if a.has_same_lanes(b) { a.lanes_decide_layers(b) }
   a == b
 }

@@ -238,3 +238,48 @@ proof fn Sequence.filters_agree(self, ids: [Id], ops: [Op<T, Lane>], lane: Lane)
     @filters_agree(ids[..ids.size - 1], ops[..ids.size - 1], lane)
   }
 }
+
+internal proof fn Sequence.layers_decide_lanes<T: Owned + Equal, Lane: Key + Copy + Owned>(
+  self,
+  other: Sequence<T, Lane>,
+) {
+  require @has_same_layers(other)
+  claim @has_same_lanes(other)
+
+  @grid.rows_rise()
+  other.grid.rows_rise()
+  prove every lane: Lane {
+    every position: Size { @op_on(lane, position) == other.op_on(lane, position) }
+  } by {
+    (row, other_row) = (@grid.rows.row(lane), other.grid.rows.row(lane))
+    @row_has_twins(other, lane)
+    other.row_has_twins(self, lane)
+    (levels, other_levels) =
+      (row.map(slot => @grid.level(slot)), other_row.map(slot => other.grid.level(slot)))
+    same_members_sorted(levels, other_levels, (a, b) => a < b)
+    prove row.size == other_row.size
+    prove every at in 0..row.size { @grid.level(row[at]) == other.grid.level(other_row[at]) }
+    prove every at in 0..row.size { @ops.get(row[at]) == other.ops.get(other_row[at]) }
+  }
+}
+
+proof fn Sequence.row_has_twins<T: Owned + Equal, Lane: Key + Copy + Owned>(
+  self,
+  other: Sequence<T, Lane>,
+  lane: Lane,
+) {
+  require @is_within(other)
+  claim every slot in @grid.rows.row(lane) {
+    any twin in other.grid.rows.row(lane) {
+      other.grid.level(twin) == @grid.level(slot) and other.ops.get(twin) == @ops.get(slot)
+    }
+  } by {
+    id = @ops.id_at(slot)
+    prove @uses(id, lane) and @has_twin_in(id, other)
+    prove every twin: Id {
+      if other.uses(twin, lane) {
+        other.ops.find(twin) is some(found) and other.grid.rows.row(lane).has(found)
+      }
+    }
+  }
+}
