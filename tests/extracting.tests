@@ -23,7 +23,7 @@ test "a removed operation isn't taken for one that depends on nothing" {
   var sequence = packed("a")
   id = id_of(sequence, "a")
   sequence.remove(id)
-  expect sequence.dependencies(id) fails :unknown_id(_)
-  expect sequence.dependents(id) fails :unknown_id(_)
-  expect sequence.extract(id) fails :unknown_id(_)
+  expect sequence.dependencies(id) fails :unknown_id(named) and named == id
+  expect sequence.dependents(id) fails :unknown_id(named) and named == id
+  expect sequence.extract(id) fails :unknown_id(named) and named == id
 }

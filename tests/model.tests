@@ -157,8 +157,8 @@ fn Pair.compare_lane(self, lane: Lane) {
       expect @real.next(id, lane) == next.map(other => @ids[other])
       expect @real.previous(id, lane) == previous.map(other => @ids[other])
     } else {
-      expect @real.next(id, lane) fails :unknown_id(_)
-      expect @real.previous(id, lane) fails :unknown_id(_)
+      expect @real.next(id, lane) fails :unknown_id(named) and named == id
+      expect @real.previous(id, lane) fails :unknown_id(named) and named == id
     }
   }
 }

@@ -22,9 +22,9 @@ test "a removed id finds nothing, even once its memory is reused" {
   expect sequence.remove(a1)?.value == "a1"
   expect sequence.append("a3", ['a']) != a1
   expect not sequence.has(a1) and sequence.get(a1) is none and sequence.remove(a1) is none
-  expect sequence.insert_before(a1, "a4", ['a']) fails :unknown_id(_)
-  expect sequence.insert_after(a1, "a4", ['a']) fails :unknown_id(_)
-  expect sequence.remove_all([id_of(sequence, "a2"), a1]) fails :unknown_id(_)
+  expect sequence.insert_before(a1, "a4", ['a']) fails :unknown_id(named) and named == a1
+  expect sequence.insert_after(a1, "a4", ['a']) fails :unknown_id(named) and named == a1
+  expect sequence.remove_all([id_of(sequence, "a2"), a1]) fails :unknown_id(named) and named == a1
   expect shown(sequence) == "a2 | a3"
 }
 
