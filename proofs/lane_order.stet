@@ -258,8 +258,6 @@ internal proof fn Sequence.layers_decide_lanes<T: Owned + Equal, Lane: Key + Cop
       (row.map(slot => @grid.level(slot)), other_row.map(slot => other.grid.level(slot)))
     same_members_sorted(levels, other_levels, (a, b) => a < b)
     prove row.size == other_row.size
-    prove every at in 0..row.size { @grid.level(row[at]) == other.grid.level(other_row[at]) }
-    prove every at in 0..row.size { @ops.get(row[at]) == other.ops.get(other_row[at]) }
   }
 }
 

@@ -12,8 +12,9 @@ proof fn listings_agree(a: Numbers, left: Listing, b: Numbers, right: Listing) {
   claim a.has_same_layers(b) == (left == right)
 
   if a.has_same_layers(b) {
+    // They have as many layers, and each layer has only one sorted order.
     is_no_deeper(a, b)
-    is_no_deeper(b, a)  // So they have as many layers.
+    is_no_deeper(b, a)  // This is the same argument from the other side.
     prove every layer in 0..left.size { left[layer] == right[layer] } by {
       is_listed_too(a, left[layer], b, right[layer], layer)
       is_listed_too(b, right[layer], a, left[layer], layer)
