@@ -1,3 +1,5 @@
+import sim
+
 test "a splice relinks the run and its two neighbors" {
   var rows = Rows<Text>.new()
   rows.insert("a", 0, [0, 1, 2, 3])
@@ -16,4 +18,17 @@ test "a lane is forgotten when its last slot leaves" {
   expect rows.lanes() == ["a"]
   rows.splice("a", 0, 1, [])
   expect rows.lanes().is_empty() and rows.row("a").is_empty() and rows.links_of(4).is_empty()
+}
+
+// Whether a row can grow by this much without asking for memory.
+fn Rows.has_room_for(edit self, lane: Lane, more: Size) -> Bool {
+  edit row = @rows.get(lane) else return false
+  sim.bytes_allocated(() => row.reserve(more)) == 0
+}
+
+test "a row that was long gives its room back" {
+  var rows = Rows<Text>.new()
+  rows.insert("a", 0, List.filled_by(1000, slot => Slot(slot)))
+  rows.splice("a", 1, 1000, [])
+  expect not rows.has_room_for("a", 100)
 }
