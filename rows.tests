@@ -32,3 +32,26 @@ test "a row that was long gives its room back" {
   rows.splice("a", 1, 1000, [])
   expect not rows.has_room_for("a", 100)
 }
+
+type Resize = grow(u8) | keep_first(u8) | keep_last(u8) | pop(u8)
+
+// A copy of a List has no spare room, so tests/memory.tests can't see what a row keeps.
+test "a row's spare room is in proportion to its size, whatever it has been" (steps: List<Resize>) {
+  var rows = Rows<Text>.new(), used: Slot = 0
+  for step in steps.first_items(12) {
+    size = rows.row("a").size
+    match step {
+      :grow(count) => {
+        rows.insert("a", size, List.filled_by(count, at => Slot(used + at)))
+        used += count
+      }
+      :keep_first(count) => rows.splice("a", min(Int(count), size), size, [])
+      :keep_last(count) => rows.splice("a", 0, max(size - count, 0), [])
+      :pop(count) => for end in reverse max(size - count, 0)..size {
+        rows.splice("a", end, end + 1, [])
+      }
+    }
+  }
+
+  expect not rows.has_room_for("a", 8 * rows.row("a").size + 32)
+}

@@ -1,5 +1,5 @@
 // A sequence's memory has to follow what it holds, and not all that has passed through it.
-import lanepack { Sequence }
+import lanepack { Id, Op, Sequence }
 import sim
 
 type Numbers = Sequence<Int, Int>
@@ -34,4 +34,52 @@ test "a wide operation that's removed leaves no room behind for the next one to 
   }
 
   expect bytes_to_copy(sequence) < 2 * bytes_to_copy(rebuilt(sequence))
+}
+
+type Bulk = wide_operation | wide_layer | both
+type Removal = one_by_one | remove_all | retain | replace
+
+// Adds many operations or lanes, moves them to a later layer, and then takes them out again.
+data Burst { bulk: Bulk, is_first: Bool, is_pushed_back: Bool, removal: Removal }
+
+type Bursts = List<Burst> where 1 <= it.size <= 3
+
+fn Bulk.ops(self, lanes: [Int]) -> List<Op<Int, Int>> {
+  wide_operation: List<Op<Int, Int>> = [Op { value: 1, lanes: copy lanes }]
+  wide_layer = lanes.map(lane => Op<Int, Int> { value: 1, lanes: [lane] })
+  match self {
+    :wide_operation => wide_operation
+    :wide_layer => wide_layer
+    :both => wide_operation + wide_layer
+  }
+}
+
+fn Removal.apply(self, edit sequence: Numbers, ids: [Id]) {
+  match self {
+    :one_by_one => for id in reverse ids { sequence.remove(id) }
+    :remove_all => sequence.remove_all(ids)
+    :retain => sequence.retain((_, op) => op.value == 0)
+    :replace => { _ = sequence.replace(ids, []) }
+  }
+}
+
+// Small operations keep in use the layers and the slots that each burst had.
+test "no run of bursts leaves much more room than the largest one needed" (bursts: Bursts) {
+  lanes = List.filled_by(150, lane => lane)
+  var sequence = Numbers.new(), most_needed = 0
+  for _ in 0..rounds { _ = sequence.append(0, [-1]) }
+  for round in 0..rounds {
+    burst = bursts[round % bursts.size]
+    layer = if burst.is_first { 0 } else { sequence.depth() }
+    ids = sequence.insert_all(layer, burst.bulk.ops(lanes))
+    if burst.is_pushed_back { _ = sequence.insert(layer, 0, [0]) }
+    if round >= rounds - bursts.size {
+      most_needed = max(most_needed, bytes_to_copy(rebuilt(sequence)))
+    }
+
+    burst.removal.apply(edit sequence, ids)
+    _ = sequence.append(0, [0])
+  }
+
+  expect bytes_to_copy(sequence) < 2 * most_needed
 }
