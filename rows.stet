@@ -140,7 +140,13 @@ fn unlink<Lane: Key + Copy + Owned>(edit links: List<Map<Lane, Link>>, lane: Lan
     }
   }
 
-  for slot in gone { links[slot].swap_remove(lane) }
+  for slot in gone {
+    edit own = links[slot]
+    own.swap_remove(lane)
+
+    // The slot may be reused by an operation with far fewer lanes.
+    if own.is_empty() { own.shrink_to_fit() }
+  }
 }
 
 fn relink<Lane: Key + Copy + Owned>(
