@@ -1,10 +1,13 @@
 // Records which layer each slot is in, and which slots each layer has. It knows nothing about
 // lanes.
+import ./peak { Peak }
 import ./slots { Slot }
 
-internal type Layers { layer_by_slot: List<Size?> = [], members: List<Set<Slot>> = [] }
+type Members { slots: Set<Slot> = Set(), peak: Peak = Peak.new() }
+
+internal type Layers { layer_by_slot: List<Size?> = [], members: List<Members> = [] }
   claim agree(@layer_by_slot, @members)
-  claim @members.is_empty() or not @members[@members.size - 1].is_empty()
+  claim @members.is_empty() or not @members[@members.size - 1].slots.is_empty()
 
 internal fn Layers.new() -> Layers {
   claim every slot: Slot { result.layer_of(slot) is none }
@@ -32,7 +35,7 @@ internal fn Layers.members_of(self, layer: Int) -> List<Slot> {
 
   claim result.all_distinct(slot => slot)
 
-  if @members.get(layer) is some(members) { members.keys() } else { [] }
+  if @members.get(layer) is some(members) { members.slots.keys() } else { [] }
 }
 
 // Moves a slot to a layer, or with none, takes it out of the one that it's in.
@@ -43,14 +46,14 @@ internal fn Layers.set(edit self, slot: Slot, layer: Size?) {
   }
 
   @layer_by_slot.grow_to(slot + 1, none)
-  if @layer_by_slot[slot] is some(left) { @members[left].swap_remove(slot) }
+  if @layer_by_slot[slot] is some(left) { @members[left].remove(slot) }
   @layer_by_slot[slot] = layer
   if layer is some(joined) {
-    @members.grow_to(joined + 1, Set())
-    @members[joined].add(slot)
+    @members.grow_to(joined + 1, Members {})
+    @members[joined].slots.add(slot)
   }
 
-  while @members.last() is some(top) and top.is_empty() {
+  while @members.last() is some(top) and top.slots.is_empty() {
     invariant agree(@layer_by_slot, @members)
     decreases @members.size
 
@@ -58,13 +61,19 @@ internal fn Layers.set(edit self, slot: Slot, layer: Size?) {
   }
 }
 
-spec fn agree(layer_by_slot: [Size?], members: [Set<Slot>]) -> Bool {
+fn Members.remove(edit self, slot: Slot) {
+  before = @slots.size
+  @slots.swap_remove(slot)
+  if @peak.follow(before, @slots.size) { @slots.shrink_to_fit() }
+}
+
+spec fn agree(layer_by_slot: [Size?], members: [Members]) -> Bool {
   (every slot, placed in layer_by_slot {
-    if placed is some(layer) { layer < members.size and members[layer].has(slot) }
+    if placed is some(layer) { layer < members.size and members[layer].slots.has(slot) }
   })
-    and every layer, slots in members {
+    and every layer, own in members {
       every slot: Slot {
-        if slots.has(slot) { slot < layer_by_slot.size and layer_by_slot[slot] == layer }
+        if own.slots.has(slot) { slot < layer_by_slot.size and layer_by_slot[slot] == layer }
       }
     }
 }
