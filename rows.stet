@@ -4,17 +4,20 @@
 // give its neighbors without a search, which is what repacking spends its time on.
 part proofs/rows
 
+import ./peak { Peak }
 import ./slots { Slot }
 
 internal data Link { previous: Slot?, next: Slot? }
 
+type Row { slots: List<Slot> = [], peak: Peak = Peak.new() }
+
 internal type Rows<Lane: Key + Copy + Owned> {
-  rows: Map<Lane, List<Slot>> = Map(),
+  rows: Map<Lane, Row> = Map(),
   links: List<Map<Lane, Link>> = [],
 }
   claim every lane: Lane { is_linked(row_in(@rows, lane), @links, lane) }
   claim every lane: Lane {
-    if @rows.get(lane) is some(row) { not row.is_empty() }
+    if @rows.get(lane) is some(row) { not row.slots.is_empty() }
   }
 
 internal fn Rows.new() -> Rows<Lane> {
@@ -34,7 +37,7 @@ internal fn Rows.lanes(self) -> List<Lane> {
 internal fn Rows.row(self, lane: Lane) -> [Slot] {
   from self
 
-  if @rows.get(lane) is some(row) { row } else { [] }
+  if @rows.get(lane) is some(row) { row.slots } else { [] }
 }
 
 internal fn Rows.link(self, slot: Slot, lane: Lane) -> Link? { link_in(@links, slot, lane) }
@@ -60,9 +63,11 @@ fn Rows.splice(edit self, lane: Lane, start: Size, end: Size, take run: List<Slo
   claim @row(lane) == spliced
   claim @only_changed(old self, lane)
 
-  edit row = @rows.get_or_insert(lane, [])
-  splice_row(edit row, edit @links, lane, start, end, run)
-  if row.is_empty() { @rows.swap_remove(lane) }
+  edit row = @rows.get_or_insert(lane, Row {})
+  before = row.slots.size
+  splice_row(edit row.slots, edit @links, lane, start, end, run)
+  if row.peak.follow(before, row.slots.size) { row.slots.shrink_to_fit() }
+  if row.slots.is_empty() { @rows.swap_remove(lane) }
 }
 
 // Puts a run of slots into a lane's row, ahead of the one that's at this position.
@@ -242,8 +247,8 @@ internal spec fn without(row: [Slot], gone: Set<Slot>) -> [Slot] {
   row.filter(slot => not gone.has(slot))
 }
 
-spec fn row_in<Lane: Key>(rows: Map<Lane, List<Slot>>, lane: Lane) -> [Slot] {
-  rows.get(lane) else []
+spec fn row_in<Lane: Key>(rows: Map<Lane, Row>, lane: Lane) -> [Slot] {
+  if rows.get(lane) is some(row) { row.slots } else { [] }
 }
 
 // Whether the links on a lane say the same as its row.

@@ -23,7 +23,7 @@ test "a lane is forgotten when its last slot leaves" {
 // Whether a row can grow by this much without asking for memory.
 fn Rows.has_room_for(edit self, lane: Lane, more: Size) -> Bool {
   edit row = @rows.get(lane) else return false
-  sim.bytes_allocated(() => row.reserve(more)) == 0
+  sim.bytes_allocated(() => row.slots.reserve(more)) == 0
 }
 
 test "a row that was long gives its room back" {
