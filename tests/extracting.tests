@@ -27,3 +27,17 @@ test "a removed operation isn't taken for one that depends on nothing" {
   expect sequence.dependents(id) fails :unknown_id(named) and named == id
   expect sequence.extract(id) fails :unknown_id(named) and named == id
 }
+
+test "an id from the original doesn't find some other operation in what's extracted" {
+  sequence = packed("a1 b1 b2")
+  var extracted = sequence.extract(id_of(sequence, "b2"))
+  expect extracted.remove(id_of(sequence, "a1")) is none
+  expect shown(extracted) == "b1 | b2"
+}
+
+test "an id from what's extracted doesn't find some other operation in the original" {
+  var sequence = packed("a1 b1 b2")
+  extracted = sequence.extract(id_of(sequence, "b2"))
+  expect sequence.remove_all(extracted.ids()) fails :unknown_id(_)
+  expect shown(sequence) == "a1 b1 | b2"
+}
