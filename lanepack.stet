@@ -328,6 +328,9 @@ pub fn Sequence.extract<T: Owned + Copy, Lane: Key + Copy + Owned>(
   }
 
   claim if succeeds and @dependencies(id) returns earlier { result.size() == earlier.size + 1 }
+  claim if succeeds {
+    every any_id: Id { not (@has(any_id) and result.has(any_id)) }
+  }
 
   ids = @dependencies(id) + [id]
   proof @dependencies_are_earlier(id)

@@ -207,6 +207,25 @@ test "it agrees with the plain version after every edit" (start: Start, edits: E
   for item in pair.plain.items { pair.compare_reach(item.value) }
 }
 
+// Whether one sequence takes none of these ids for its own.
+fn knows_none(sequence: Sequence<Int, Lane>, ids: [Id]) -> Bool {
+  ids.all(id => not sequence.has(id))
+}
+
+test "a sequence and its extracts never share an id" (start: Start, pick: Pick, edits: Edits) {
+  var pair = Pair { real: Sequence.new() }
+  for lanes in start { pair.apply(:append(lanes)) }
+  value = pair.picked_value(pick) else return
+  var extracted = pair.real.extract(pair.ids[value])
+  inner = extracted.extract(extracted.ids()[0])
+  for step in edits {
+    pair.apply(step)
+    _ = extracted.append(-1, [0])
+    expect knows_none(extracted, pair.ids) and knows_none(inner, pair.ids + extracted.ids())
+    expect knows_none(pair.real, extracted.ids() + inner.ids())
+  }
+}
+
 type ShortStart = List<Lanes> where it.size <= 6
 
 // The edits above pick at most four operations, and seldom ones that are far apart.
