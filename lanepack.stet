@@ -11,8 +11,9 @@ import ./grid { Arrival, Cut, Grid, are_distinct, arrives }
 import ./reach
 import ./slots { Slot, Slots }
 
-// Refers to one operation, wherever it moves, until it's removed. Nothing ties an id to its
-// sequence, so use it only with the one that it came from, or with a later copy of that.
+// Refers to one operation, wherever it moves, until it's removed. Use it only with the sequence
+// that it came from, or with a later copy of that. A sequence and what's extracted from it never
+// share an id, but any other two sequences may.
 pub type Id = slots.Id
 
 // The lanes are kept as they're given. One that's named twice is occupied once.
@@ -47,6 +48,7 @@ pub type Sequence<T: Owned, Lane: Key + Copy + Owned> { ops: Slots<Op<T, Lane>>,
   }
   // Operations that share a lane never change order, and an id never comes to mean another one.
   claim every pub method { @keeps_order(old self) and @keeps_ids(old self) }
+  claim every pub method { @issues_like(old self) }
 
 // Two sequences are equal if their layers have equal operations, however they were built.
 pub Sequence<T: Owned + Equal, Lane: Key + Copy + Owned> is Equal {
@@ -90,9 +92,24 @@ pub fn Sequence.of(take ops: List<Op<T, Lane>>) -> Sequence<T, Lane> fails Refus
 
   claim if succeeds { result.has_lanes_of(old ops) }
 
-  var sequence = Sequence<T, Lane>.new()
+  Sequence.of_generation(0, ops)
+}
+
+fn Sequence.of_generation(generation: Size, take ops: List<Op<T, Lane>>) -> Sequence<T, Lane>
+    fails Refusal {
+  claim fails == (old ops).any(op => op.lanes.is_empty())
+  claim if succeeds {
+    any ids: List<Id> { result.is_made_of(ids, old ops) }
+  }
+
+  claim if succeeds {
+    result.has_lanes_of(old ops) and result.ops.generation == generation
+  }
+
+  var sequence = Sequence<T, Lane> { ops: Slots.new(generation), grid: Grid.new() }
   spec var ids = List<Id>()
   for done, op in take ops {
+    invariant sequence.ops.generation == generation
     invariant sequence.is_made_of(ids, (old ops)[..done])
     invariant every i in 0..done { not (old ops)[i].lanes.is_empty() }
 
@@ -332,11 +349,16 @@ pub fn Sequence.extract<T: Owned + Copy, Lane: Key + Copy + Owned>(
     every any_id: Id { not (@has(any_id) and result.has(any_id)) }
   }
 
+  // Nor will later edits to either give them an id in common.
+  claim if succeeds {
+    every any_id: Id { not (@may_issue(any_id) and result.may_issue(any_id)) }
+  }
+
   ids = @dependencies(id) + [id]
   proof @dependencies_are_earlier(id)
   ops = ids.map(each => copy @ops.value_at(@slot_of(each)))
   spec copied = ops
-  extracted = Sequence.of(ops)
+  extracted = Sequence.of_generation(@ops.generation + 1, ops)
   proof @copies_are_exact(ids, copied, extracted)
   extracted
 }
@@ -548,6 +570,7 @@ fn Sequence.change(edit self, gone: Set<Slot>, cut: Cut, take ops: List<Op<T, La
   proved require @grid.is_cut(cut) and every slot in gone { @ops.is_used(slot) }
   claim @keeps_order(old self)
     and @keeps_ids(old self)
+    and @issues_like(old self)
     and @has_added_all(old self, result, old ops)
   claim every id: Id {
     @has(id) == (((old @ops).find(id) is some(slot) and not gone.has(slot)) or result.has(id))

@@ -25,11 +25,12 @@ pub proof fn no_operation_could_be_earlier(sequence: Numbers, id: Id) {
   sequence.is_packed()
 }
 
-// Every edit claims that an id that has been issued finds what it did before, or nothing. This
-// shows that the claim covers every id that's in use.
+// Every edit claims that an id that has been issued finds what it did before, or nothing, and that
+// the sequence may issue just the ids that it could before. This shows that both cover every id
+// that's in use.
 pub proof fn ids_in_use_have_been_issued(sequence: Numbers, id: Id) {
   require sequence.has(id)
-  claim sequence.has_issued(id)
+  claim sequence.has_issued(id) and sequence.may_issue(id)
 }
 
 // The order on each lane settles the layers, whichever edits led to it. So it makes no difference

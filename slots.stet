@@ -4,13 +4,15 @@ part proofs/slots
 
 internal type Slot = Size
 
-// The serial number tells apart the values that have had the same slot.
-pub type Id { slot: Slot, serial: Size }
+// The serial number tells apart the values that have had the same slot. Stores of different
+// generations never take each other's ids.
+pub type Id { slot: Slot, serial: Size, generation: Size }
 Id is Equal
 
 type Entry<T: Owned> { serial: Size, value: T? }
 
 internal type Slots<T: Owned> {
+  pub readonly generation: Size,
   entries: List<Entry<T>> = [],
   vacant: List<Slot> = [],
   next_serial: Size = 0,
@@ -22,21 +24,24 @@ internal type Slots<T: Owned> {
   claim @vacant.size == @entries.count(entry => entry.value is none)
   claim every entry in @entries { entry.serial < @next_serial }
 
-internal fn Slots.new() -> Slots<T> {
-  claim every slot: Slot { not result.is_used(slot) }
+internal fn Slots.new(generation: Size = 0) -> Slots<T> {
+  claim result.generation == generation and every slot: Slot { not result.is_used(slot) }
 
-  Slots {}
+  Slots { generation }
 }
 
 internal fn Slots.size(self) -> Int { @entries.size - @vacant.size }
 
-// Returns none if the id's value has been removed.
+// Returns none if the id's value has been removed, or the id is of another generation.
 internal fn Slots.find(self, id: Id) -> Slot? {
+  if id.generation != @generation { return none }
   entry = try @entries.get(id.slot)
   if entry.serial == id.serial and entry.value is not none { id.slot } else { none }
 }
 
-internal fn Slots.id_at(self, slot: Slot) -> Id { Id { slot, serial: @entries[slot].serial } }
+internal fn Slots.id_at(self, slot: Slot) -> Id {
+  Id { slot, serial: @entries[slot].serial, generation: @generation }
+}
 
 internal fn Slots.value_at(self, slot: Slot) -> read T {
   @entries[slot].value else panic("the slot is in use")
@@ -85,12 +90,16 @@ internal spec fn Slots.get(self, slot: Slot) -> T? {
 
 internal spec fn Slots.is_used(self, slot: Slot) -> Bool { @get(slot) is not none }
 
-// Whether this id is too old to be given to another value.
-internal spec fn Slots.has_issued(self, id: Id) -> Bool { id.serial < @next_serial }
+internal spec fn Slots.may_issue(self, id: Id) -> Bool { id.generation == @generation }
 
-// Whether the ids that had been issued still count as issued.
+// Whether this id is too old to be given to another value.
+internal spec fn Slots.has_issued(self, id: Id) -> Bool {
+  @may_issue(id) and id.serial < @next_serial
+}
+
+// Whether it's the same generation, and the ids that had been issued still count as issued.
 internal spec fn Slots.is_no_older_than(self, before: Slots<T>) -> Bool {
-  @next_serial >= before.next_serial
+  @generation == before.generation and @next_serial >= before.next_serial
 }
 
 internal spec fn Slots.id_in(self, slot: Slot) -> Id? {

@@ -57,6 +57,14 @@ pub spec fn Sequence.keeps_order(self, before: Sequence<T, Lane>) -> Bool {
   }
 }
 
+// Whether an id is one of those that the sequence draws its own from.
+pub spec fn Sequence.may_issue(self, id: Id) -> Bool { @ops.may_issue(id) }
+
+// Whether two sequences draw from the same ids.
+pub spec fn Sequence.issues_like(self, other: Sequence<T, Lane>) -> Bool {
+  every id: Id { @may_issue(id) == other.may_issue(id) }
+}
+
 // Whether an id is in use, or ever has been.
 pub spec fn Sequence.has_issued(self, id: Id) -> Bool { @ops.has_issued(id) }
 
