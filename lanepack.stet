@@ -86,6 +86,7 @@ pub fn Sequence.new() -> Sequence<T, Lane> {
 // Packs a list of operations, as if each were appended in turn.
 pub fn Sequence.of(take ops: List<Op<T, Lane>>) -> Sequence<T, Lane> fails Refusal {
   claim fails == (old ops).any(op => op.lanes.is_empty())
+  claim if fails { fails :no_lanes }
   claim if succeeds {
     any ids: List<Id> { result.is_made_of(ids, old ops) }
   }
@@ -98,6 +99,7 @@ pub fn Sequence.of(take ops: List<Op<T, Lane>>) -> Sequence<T, Lane> fails Refus
 fn Sequence.of_generation(generation: Size, take ops: List<Op<T, Lane>>) -> Sequence<T, Lane>
     fails Refusal {
   claim fails == (old ops).any(op => op.lanes.is_empty())
+  claim if fails { fails :no_lanes }
   claim if succeeds {
     any ids: List<Id> { result.is_made_of(ids, old ops) }
   }
@@ -272,6 +274,7 @@ pub fn Sequence.position(self, id: Id, lane: Lane) -> Size? {
 // lane. A removed id is refused, so that a walk can't mistake it for the end of the lane.
 pub fn Sequence.next(self, id: Id, lane: Lane) -> Id? fails Refusal {
   claim fails == not @has(id)
+  claim if fails { fails :unknown_id(named) and named == id }
   claim if succeeds and result is some(next) { @uses(next, lane) and @level(next) > @level(id) }
   claim every other: Id {
     if succeeds and @uses(other, lane) and @level(other) > @level(id) {
@@ -285,6 +288,7 @@ pub fn Sequence.next(self, id: Id, lane: Lane) -> Id? fails Refusal {
 // Returns the lane's last operation that's in an earlier layer than this one.
 pub fn Sequence.previous(self, id: Id, lane: Lane) -> Id? fails Refusal {
   claim fails == not @has(id)
+  claim if fails { fails :unknown_id(named) and named == id }
   claim if succeeds and result is some(previous) {
     @uses(previous, lane) and @level(previous) < @level(id)
   }
@@ -301,6 +305,7 @@ pub fn Sequence.previous(self, id: Id, lane: Lane) -> Id? fails Refusal {
 // Returns all that an operation depends on, directly or not, layer by layer.
 pub fn Sequence.dependencies(self, id: Id) -> List<Id> fails Refusal {
   claim fails == not @has(id)
+  claim if fails { fails :unknown_id(named) and named == id }
   claim if succeeds { @are_dependencies(result, id) and @is_layer_by_layer(result) }
   claim if succeeds {
     every other: Id { result.has(other) == @depends_on(id, other) }
@@ -316,6 +321,7 @@ pub fn Sequence.dependencies(self, id: Id) -> List<Id> fails Refusal {
 // Returns all that depends on an operation, directly or not, layer by layer.
 pub fn Sequence.dependents(self, id: Id) -> List<Id> fails Refusal {
   claim fails == not @has(id)
+  claim if fails { fails :unknown_id(named) and named == id }
   claim if succeeds { @is_layer_by_layer(result) }
   claim if succeeds {
     every other: Id { result.has(other) == @depends_on(other, id) }
@@ -332,6 +338,7 @@ pub fn Sequence.extract<T: Owned + Copy, Lane: Key + Copy + Owned>(
   id: Id,
 ) -> Sequence<T, Lane> fails Refusal {
   claim fails == not @has(id)
+  claim if fails { fails :unknown_id(named) and named == id }
   claim if succeeds {
     every own: Id {
       @has_copy_in(own, result) == (own == id or @depends_on(id, own))
@@ -366,6 +373,7 @@ pub fn Sequence.extract<T: Owned + Copy, Lane: Key + Copy + Owned>(
 // Adds an operation after everything that shares a lane with it.
 pub fn Sequence.append(edit self, take value: T, lanes: [Lane]) -> Id fails Refusal {
   claim fails == lanes.is_empty()
+  claim if fails { fails :no_lanes }
   claim if fails { identical(self, old self) }
   claim if succeeds {
     @has_added(old self, result, old value, lanes) and every id: Id { not @precedes(result, id) }
@@ -388,6 +396,7 @@ pub fn Sequence.append(edit self, take value: T, lanes: [Lane]) -> Id fails Refu
 // they share lanes with it. It then sinks as far as it can, and pushes back what has to follow it.
 pub fn Sequence.insert(edit self, layer: Size, take value: T, lanes: [Lane]) -> Id fails Refusal {
   claim fails == lanes.is_empty()
+  claim if fails { fails :no_lanes }
   claim if fails { identical(self, old self) }
   claim if succeeds {
     @has_added(old self, result, old value, lanes) and @went_in_at(old self, result, layer)
@@ -399,6 +408,11 @@ pub fn Sequence.insert(edit self, layer: Size, take value: T, lanes: [Lane]) -> 
 // Inserts an operation at another's layer, so it comes just before it on any lane that they share.
 pub fn Sequence.insert_before(edit self, id: Id, take value: T, lanes: [Lane]) -> Id fails Refusal {
   claim fails == (lanes.is_empty() or not (old self).has(id))
+  claim if fails {
+    (fails :no_lanes and lanes.is_empty())
+      or (fails :unknown_id(named) and named == id and not (old self).has(id))
+  }
+
   claim if fails { identical(self, old self) }
   claim if succeeds {
     @has_added(old self, result, old value, lanes)
@@ -411,6 +425,11 @@ pub fn Sequence.insert_before(edit self, id: Id, take value: T, lanes: [Lane]) -
 // Inserts an operation at the layer after another's.
 pub fn Sequence.insert_after(edit self, id: Id, take value: T, lanes: [Lane]) -> Id fails Refusal {
   claim fails == (lanes.is_empty() or not (old self).has(id))
+  claim if fails {
+    (fails :no_lanes and lanes.is_empty())
+      or (fails :unknown_id(named) and named == id and not (old self).has(id))
+  }
+
   claim if fails { identical(self, old self) }
   claim if succeeds {
     @has_added(old self, result, old value, lanes)
@@ -424,6 +443,7 @@ pub fn Sequence.insert_after(edit self, id: Id, take value: T, lanes: [Lane]) ->
 pub fn Sequence.insert_all(edit self, layer: Size, take ops: List<Op<T, Lane>>) -> List<Id>
     fails Refusal {
   claim fails == (old ops).any(op => op.lanes.is_empty())
+  claim if fails { fails :no_lanes }
   claim if fails { identical(self, old self) }
   claim if succeeds {
     @has_added_all(old self, result, old ops) and @has_only_changed(old self, [], result)
@@ -457,6 +477,10 @@ pub fn Sequence.remove(edit self, id: Id) -> ignorable Op<T, Lane>? {
 // Removes several operations, and then closes up the gaps once.
 pub fn Sequence.remove_all(edit self, ids: [Id]) fails Refusal {
   claim fails == ids.any(id => not (old self).has(id))
+  claim if fails {
+    fails :unknown_id(id) and ids.has(id) and not (old self).has(id)
+  }
+
   claim if succeeds { @has_only_changed(old self, ids, []) } else { identical(self, old self) }
 
   _ = @change(@slots_of(ids), Cut {}, [])
