@@ -157,6 +157,36 @@ proof fn packings_agree(
   prove every j in 0..ops.size { swapped_layers[j] <= layers[partner(j, at)] }
 }
 
+// What `retain` asks its closure about.
+pub data Question { id: Id, op: Op<Int, Int> }
+
+pub data Objection {}
+
+// `retain` is only proved for the closures that it's passed. With the right two sets, this one does
+// whatever any closure without effects could do.
+pub fn retain_goes_by_each_answer(
+  edit sequence: Numbers,
+  kept: Set<Question>,
+  failing: Set<Question>,
+) {
+  claim fails == any id: Id {
+    (old sequence).get(id) is some(op) and failing.has(Question { id, op })
+  }
+
+  claim if fails { identical(sequence, old sequence) }
+  claim if succeeds {
+    every id: Id {
+      sequence.has(id) == ((old sequence).get(id) is some(op) and kept.has(Question { id, op }))
+    }
+  }
+
+  sequence.retain((id, op) => {
+    question = Question { id, op }
+    if failing.has(question) { fail Objection {} }
+    kept.has(question)
+  })
+}
+
 pub type Track = drums | bass
 
 // A generic function is only proved for the types that it's called with. These calls have the edits
