@@ -5,6 +5,7 @@
 - **What's a block?** Here it's any set of operations that nothing else has to run in the middle of. They needn't be connected or in neighboring layers.
 - **May a replacement use lanes that the block didn't?** Here it may. On such a lane it goes in at the block's last layer, or earlier if that's needed to stay ahead of something that depends on the block.
 - **Should an id be refused by every sequence but its own?** Here only a sequence and its extracts tell their ids apart. Two unrelated sequences, two extracts of one, or two copies that were edited separately can have equal ids, so a stray one may find or remove the wrong operation. That includes going back to a saved copy: the next operation can get the id of one that was undone. Refusing them all would need a random or caller-given tag for each sequence, and for each copy that's edited.
+- **Will a long sequence be used as a queue?** Here each operation stores its layer, so reading it is instant, but removing the first of a long chain renumbers all the rest. Emptying 20,000 from the front, one at a time, takes about 3 seconds, and twice as many take four times as long. The alternative is to work out layers when they're read.
 
 ## Rules that must always hold
 1. No layer uses a lane twice.
