@@ -72,7 +72,7 @@ test "no run of bursts leaves much more room than the largest one needed" (burst
     burst = bursts[round % bursts.size]
     layer = if burst.is_first { 0 } else { sequence.depth() }
     ids = sequence.insert_all(layer, burst.bulk.ops(lanes))
-    if burst.is_pushed_back { _ = sequence.insert(layer, 0, [0]) }
+    if burst.is_pushed_back { _ = sequence.insert_before(ids[0], 0, [0]) }
     if round >= rounds - bursts.size {
       most_needed = max(most_needed, bytes_to_copy(rebuilt(sequence)))
     }
