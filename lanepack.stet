@@ -568,7 +568,6 @@ pub fn Sequence.replace(edit self, block: [Id], take ops: List<Op<T, Lane>>) -> 
     fail :interrupted_by(@ops.id_at(intruder.slot))
   }
 
-  proof @ids_follow_slots()
   prove every replaced in block {
     every id: Id {
       if @ops.find(id) is some(slot) and not block.has(id) {

@@ -32,8 +32,6 @@ proof fn Sequence.twins_are_distinct<T: Owned + Equal, Lane: Key + Copy + Owned>
     @twin_of(id, other) is some(twin)
       and other.get(twin) == @get(id)
       and other.level(twin) == @level(id)
-  } by {
-    prove @get(id) is some(op) and @uses(id, op.lanes[0])
   }
 
   prove every a in ids {

@@ -164,7 +164,6 @@ proof fn ancestors_are_exact<Lane: Key + Copy + Owned>(
     a == start or (grid.depends_on(start, a) and grid.level(a) < grid.level(start))
   } by {
     leads_to_start(grid, found, start, a)
-    if a != start { grid.chains_rise(start, a) }
   }
 
   prove every a: Slot {
