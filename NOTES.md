@@ -1,11 +1,7 @@
 # Notes
 
 ## Open questions about the spec
-- **Where does an inserted operation go on lanes that its neighbor doesn't use?** The spec doesn't say. An insertion names a layer, and on each of its lanes it comes after what's in earlier layers, and before what's in that layer or later ones. It then sinks as far as it can, so it may end up in an earlier layer than the one named.
-- **What's a block?** Here it's any set of operations that nothing else has to run in the middle of. They needn't be connected or in neighboring layers.
-- **May a replacement use lanes that the block didn't?** Here it may. On such a lane it goes in at the block's last layer, or earlier if that's needed to stay ahead of something that depends on the block.
-- **Should an id be refused by every sequence but its own?** Here only a sequence and its extracts tell their ids apart. Two unrelated sequences, two extracts of one, or two copies that were edited separately can have equal ids, so a stray one may find or remove the wrong operation. That includes going back to a saved copy: the next operation can get the id of one that was undone. Refusing them all would need a random or caller-given tag for each sequence, and for each copy that's edited.
-- **Will a long sequence be used as a queue?** Here each operation stores its layer, so reading it is instant, but removing the first of a long chain renumbers all the rest. Emptying 20,000 from the front, one at a time, takes about 3 seconds, and twice as many take four times as long. The alternative is to work out layers when they're read.
+None.
 
 ## Rules that must always hold
 1. No layer uses a lane twice.
@@ -15,11 +11,32 @@
 5. An edit never loses or alters an operation that I didn't ask it to, and an edit that's refused changes nothing.
 6. In its own sequence, an id always means the same operation, and finds nothing once that's removed. A sequence and what's extracted from it never share an id.
 7. What I extract for an operation is all that it depends on, and nothing else.
+8. A list of rewrites is applied whole or not at all, and is refused only for a true reason.
+9. An accepted list of rewrites gives the same layers as making its replacements one at a time, in any order.
+10. The runs that are found can always be rewritten together, all or any of them, given replacements on their own lanes.
 
 ## Other rules
 - An operation has to use at least one lane. Its lanes are kept as they're given, and one that's named twice is occupied once.
 - Operations are equal only if they name their lanes in the same order.
 - On a lane that an operation doesn't use, `next` and `previous` skip whatever is in its own layer.
+- An insertion names a layer. On each of its lanes it comes after what's in earlier layers, and before what's in that layer or later ones. It then sinks as far as it can, so it may end up in an earlier layer than the one named.
 - Inserting past the last layer appends.
+- A block is any set of operations that nothing else has to run in the middle of. They needn't be connected or in neighboring layers.
+- A single replacement may use lanes that its block didn't. On such a lane it goes in at the block's last layer, or earlier if that's needed to stay ahead of something that depends on the block.
 - An id that's named twice in a block or in `remove_all` counts once.
 - Given a removed id, `get`, `layer_of`, `position` and `remove` return none, and `has` returns false. Every other call refuses it.
+- Sequences have no tag, so only a sequence and its extracts tell their ids apart. Two unrelated sequences, two extracts of one, or two copies that were edited separately can have equal ids. After going back to a saved copy, the next operation can get the id of one that was undone.
+- An operation's layer is instant to read, even though that makes it slow to remove from the front of a long chain one at a time.
+
+### Rewrites
+- On each of a block's lanes, its replacements take its place, in the order given. There may be none. Other operations keep their ids, and an empty list changes nothing.
+- A list is refused if `replace` would refuse one of its rewrites on the sequence as it stood, if two blocks share an operation, if a replacement uses a lane that its own block doesn't, or if blocks are tangled.
+- Blocks are tangled if, with each taken as one operation on all of its lanes, two or more would each have to come before the other, directly or through other operations or blocks. The replacements make no difference to that.
+- A refusal gives the rewrite's position, counting from 0, and any id or lane at fault. A shared operation gives both positions, and a tangle gives those of the blocks on one loop, each once. If several reasons are true, it may give any of them.
+- A rewrite's refusal has its own type, so a program that matches on every case of `Refusal` needs no change.
+
+### Runs
+- The caller's test is asked once about each operation, layer by layer, and if it fails, so does the call.
+- A rejected operation is in no run. An accepted one joins a run if, on every one of its lanes, the operation just before it is in that same run. Otherwise it starts a new one.
+- Each run is listed layer by layer, and the runs are listed by the layers of their first operations, with ties in any order.
+- Finding the runs and applying rewrites each take time roughly in proportion to the sequence and the rewrites, however many layers the blocks span, and also when refusing.
