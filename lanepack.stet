@@ -5,7 +5,7 @@
 
 pub module
 
-part terms, proofs/sequence, proofs/equality, proofs/lane_order
+part runs, terms, proofs/sequence, proofs/equality, proofs/lane_order
 
 import ./grid { Arrival, Cut, Grid, are_distinct, arrives }
 import ./reach
@@ -656,6 +656,10 @@ fn store<T: Owned, Lane: Copy + Owned + Equal>(
 }
 
 fn Sequence.slot_of(self, id: Id) -> Slot fails Refusal { @ops.find(id) else fail :unknown_id(id) }
+
+fn Sequence.used_slot(self, id: Id) -> Slot {
+  @ops.find(id) else panic("the operation is in the sequence")
+}
 
 fn Sequence.slots_of(self, ids: [Id]) -> Set<Slot> fails Refusal {
   claim fails == ids.any(id => not @has(id))

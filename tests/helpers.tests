@@ -20,3 +20,17 @@ pub fn shown(sequence: Words) -> Text {
 pub fn id_of(sequence: Words, word: Str) -> Id {
   sequence.ids().first_where(id => sequence.get(id)?.value == word) else panic("no {word}")
 }
+
+// Reads operations that are named apart from their lanes. "p(a) q(a,b)" is p on a, and then q on a
+// and b.
+pub fn named(words: Str) -> List<Op<Text, Char>> {
+  words.words().map(word => {
+    (name, rest) = word.cut('(')
+    letters = (rest else panic("{word} has no lanes")).char_list()
+    Op<Text, Char> { value: name, lanes: letters.filter(char => char is 'a'..='z') }
+  })
+}
+
+pub fn values(sequence: Words, ids: [Id]) -> Text {
+  ids.map(id => sequence.get(id)?.value else panic("an id finds nothing")).join(" ")
+}

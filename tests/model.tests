@@ -176,9 +176,19 @@ fn Pair.compare_reach(self, value: Int) {
     .map(ops => { ops.filter(op => op.value == value or earlier.has(op.value)) })
 }
 
+fn Pair.compare_runs(self, rejected: [Int]) {
+  layers = @plain.layers()
+  runs = @real.runs((_, op) => not rejected.has(op.value)).map(run => @values(run))
+  expect runs.map(run => run.sorted()).sorted()
+    == @plain.runs(rejected).map(run => run.sorted()).sorted()
+  expect runs.all(run => run.map(value => layers[value]).is_sorted())
+  expect runs.map(run => layers[run[0]]).is_sorted()
+}
+
 fn Pair.compare(self) {
   @compare_layers()
   for lane in 0..lane_count { @compare_lane(lane) }
+  @compare_runs([])
 }
 
 // This doesn't rely on the plain version, which could share a mistake about where an edit goes.
@@ -238,6 +248,12 @@ test "every subset is replaced or refused as in the plain version" (start: Short
     pair.replace(values.filter(value => ((subset >> value) & 1) == 1), pair.new_items([new]))
     expect pair.real.layers() == Sequence.of(pair.plain.items).layers()
   }
+}
+
+test "the runs are the plain version's, whatever is rejected" (start: Start, rejected: List<Pick>) {
+  var pair = Pair { real: Sequence.new() }
+  for lanes in start { pair.apply(:append(lanes)) }
+  pair.compare_runs(pair.picked_values(rejected))
 }
 
 fn random_lanes(edit rng: random.Rng) -> Lanes {

@@ -63,3 +63,18 @@ pub fn Plain.replace(edit self, block: [Int], new: [Item]) {
   before = @items.filter(item => layers[item.value] < last_layer and not later.has(item.value))
   @items = before + new + @items.filter(item => not before.has(item))
 }
+
+// Returns the values in each run, in the list's order.
+pub fn Plain.runs(self, rejected: [Int]) -> List<List<Int>> {
+  var runs = List<List<Int>>()
+  for at, item in @items {
+    if rejected.has(item.value) { continue }
+    just_before =
+      item.lanes.map(lane => @items[..at].last_where(other => other.lanes.has(lane))?.value)
+    joined =
+      runs.find_where(run => just_before.all(found => found is some(value) and run.has(value)))
+    if joined is some(run) { runs[run].push(item.value) } else { runs.push([item.value]) }
+  }
+
+  runs
+}
