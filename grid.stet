@@ -27,6 +27,13 @@ internal fn Grid.layer(self, slot: Slot) -> Size {
   @layers.layer_of(slot) else panic("a slot that's in use has a layer")
 }
 
+// Returns every slot, layer by layer.
+internal fn Grid.slots(self) -> List<Slot> {
+  var all = List<Slot>()
+  for layer in 0..@layers.depth() { all.append(@layers.members_of(layer)) }
+  all
+}
+
 // Returns how many of a lane's slots are in earlier layers than this one.
 internal fn Grid.count_before(self, layer: Int, lane: Lane) -> Size {
   proved require @is_rising(lane)
