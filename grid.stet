@@ -157,6 +157,9 @@ internal fn Grid.change(edit self, gone: Set<Slot>, cut: Cut, arrivals: [Arrival
   proof @rows_rise()
 }
 
+// Takes out every slot. A new grid would take time for each slot that has ever been used.
+internal fn Grid.clear(edit self) { @take_out(Set.of(@slots())) }
+
 // Adds slots to their rows and layers. Returns those that follow them, which haven't made room yet.
 fn Grid.put_in(edit self, cut: Cut, arrivals: [Arrival<Lane>]) -> List<Slot> {
   proved require are_distinct(arrivals) and every arrival in arrivals { @is_absent(arrival.slot) }

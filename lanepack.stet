@@ -5,11 +5,12 @@
 
 pub module
 
-part runs, terms, proofs/sequence, proofs/equality, proofs/lane_order
+part rewrite, runs, terms, proofs/sequence, proofs/equality, proofs/lane_order
 
 import ./grid { Arrival, Cut, Grid, are_distinct, arrives }
 import ./reach
 import ./slots { Slot, Slots }
+import ./units { Obstacle, Owners, Unit }
 
 // Refers to one operation, wherever it moves, until it's removed. Use it only with the sequence
 // that it came from, or with a later copy of that. A sequence and what's extracted from it never
