@@ -1,5 +1,5 @@
 // A sequence's memory has to follow what it holds, and not all that has passed through it.
-import lanepack { Id, Op, Sequence }
+import lanepack { Id, Op, Rewrite, Sequence }
 import sim
 
 type Numbers = Sequence<Int, Int>
@@ -37,7 +37,7 @@ test "a wide operation that's removed leaves no room behind for the next one to 
 }
 
 type Bulk = wide_operation | wide_layer | both
-type Removal = one_by_one | remove_all | retain | replace
+type Removal = one_by_one | remove_all | retain | replace | rewrite
 
 // Adds many operations or lanes, moves them to a later layer, and then takes them out again.
 data Burst { bulk: Bulk, is_first: Bool, is_pushed_back: Bool, removal: Removal }
@@ -60,6 +60,7 @@ fn Removal.apply(self, edit sequence: Numbers, ids: [Id]) {
     :remove_all => sequence.remove_all(ids)
     :retain => sequence.retain((_, op) => op.value == 0)
     :replace => { _ = sequence.replace(ids, []) }
+    :rewrite => { _ = sequence.rewrite([Rewrite { block: ids, ops: [] }]) }
   }
 }
 

@@ -1,7 +1,7 @@
 // Makes the same edits to a Sequence and to the plain version, and compares all that can be read.
-import lanepack { Id, Sequence }
+import lanepack { Id, Refusal, Rewrite, RewriteRefusal, Sequence }
 import random
-import ./plain { Item, Lane, Plain, lane_count, share_a_lane }
+import ./plain { Item, Lane, Plain, Swap, lane_count, share_a_lane }
 
 // A lane may come up more than once.
 type Lanes = one(Lane) | two(Lane, Lane) | three(Lane, Lane, Lane)
@@ -19,6 +19,7 @@ type Edit =
   | remove_all(List<Pick>)
   | retain_unless_on(Lane)
   | replace(List<Pick>, List<Lanes>)
+  | rewrite(List<(List<Pick>, List<Lanes>)>)
 
 // An operation's value is its position in `ids`, which keeps the ids of removed operations too.
 type Pair { real: Sequence<Int, Lane>, plain: Plain = Plain {}, ids: List<Id> = [] }
@@ -78,6 +79,14 @@ fn Pair.apply(edit self, step: Edit) {
     :replace(picks, all_lanes) => {
       @replace(@picked_values(picks), @new_items(all_lanes.first_items(4)))
     }
+    :rewrite(drawn) => {
+      var swaps = List<Swap>()
+      for (picks, all_lanes) in drawn.first_items(3) {
+        @add_swap(edit swaps, @picked_values(picks), all_lanes.first_items(3))
+      }
+
+      _ = @rewrite(swaps)
+    }
   }
 }
 
@@ -97,6 +106,58 @@ fn Pair.replace(edit self, block: [Int], items: [Item]) {
   @ids.append(added)
   @plain.replace(block, items)
 }
+
+// Returns whether the list was accepted. The plain version makes one replacement at a time.
+fn Pair.rewrite(edit self, swaps: [Swap]) -> Bool {
+  rewrites = swaps.map(swap => Rewrite { block: @ids_of(swap.block), ops: swap.new })
+  added = @real.rewrite(rewrites) catch refusal {
+    expect @is_true(refusal, swaps) and not @plain.can_rewrite(swaps)
+    return false
+  }
+
+  expect @plain.can_rewrite(swaps)
+  expect added.map(ids => @values(ids)) == swaps.map(swap => swap.new.map(item => item.value))
+  @ids.append(added.flatten())
+  for swap in swaps { @plain.replace(swap.block, swap.new) }
+  true
+}
+
+fn Pair.is_true(self, refusal: RewriteRefusal<Lane>, swaps: [Swap]) -> Bool {
+  match refusal {
+    :refused_alone(at, :empty_block) => swaps[at].block.is_empty()
+    :refused_alone(at, :no_lanes) => swaps[at].new.any(item => item.lanes.is_empty())
+    :refused_alone(at, :unknown_id(id)) => @ids_of(swaps[at].block).has(id) and not @real.has(id)
+    :refused_alone(at, :interrupted_by(id)) => @ids_of(@plain.intruders(swaps[at].block)).has(id)
+    :foreign_lane(at, lane) => {
+      swaps[at].new.any(item => item.lanes.has(lane))
+        and not @plain.lanes_of(swaps[at].block).has(lane)
+    }
+    :shared_op(first, second, id) => {
+      first < second and [first, second].all(at => @ids_of(swaps[at].block).has(id))
+    }
+    :tangled(positions) => {
+      blocks = positions.map(at => swaps[at].block)
+      positions.size >= 2
+        and Set.of(positions).size == positions.size
+        and every at, block in blocks { @plain.comes_before(blocks[(at + 1) % blocks.size], block) }
+    }
+  }
+}
+
+// The replacements are moved onto the block's own lanes, since few lists would be accepted
+// otherwise.
+fn Pair.add_swap(self, edit swaps: List<Swap>, block: [Int], all_lanes: [Lanes]) {
+  own = @plain.lanes_of(block)
+  var new = @new_items(all_lanes)
+  for edit item in new {
+    item.value += swaps.sum(swap => swap.new.size)
+    if not own.is_empty() { item.lanes = item.lanes.map(lane => own[lane % own.size]) }
+  }
+
+  swaps.push(Swap { block, new })
+}
+
+fn Pair.ids_of(self, values: [Int]) -> List<Id> { values.map(value => @ids[value]) }
 
 fn Pair.new_items(self, all_lanes: [Lanes]) -> List<Item> {
   List.filled_by(all_lanes.size, at => Item { value: @ids.size + at, lanes: all_lanes[at].list() })
@@ -254,6 +315,84 @@ test "the runs are the plain version's, whatever is rejected" (start: Start, rej
   var pair = Pair { real: Sequence.new() }
   for lanes in start { pair.apply(:append(lanes)) }
   pair.compare_runs(pair.picked_values(rejected))
+}
+
+// Any value that has been used may be in a block, and a replacement may have any lanes, or none.
+type Few<T> = List<T> where it.size <= 3
+
+test "a list is only refused for a true reason" (
+  start: Start,
+  removed: Pick,
+  drawn: Few<(Few<Pick>, Few<Few<Lane>>)>,
+) {
+  var pair = Pair { real: Sequence.new() }, swaps = List<Swap>()
+  for lanes in start + [:one(0)] { pair.apply(:append(lanes)) }
+  pair.apply(:remove(removed))
+  for (picks, all_lanes) in drawn {
+    first = pair.ids.size + swaps.sum(swap => swap.new.size)
+    swaps.push(Swap {
+      block: picks.map(pick => Int(pick) % pair.ids.size),
+      new: List.filled_by(all_lanes.size, at => Item { value: first + at, lanes: all_lanes[at] }),
+    })
+  }
+
+  _ = pair.rewrite(swaps)
+  pair.compare()
+}
+
+test "any of the runs can be rewritten together" (start: Start, rejected: List<Pick>, seed: u64) {
+  var pair = Pair { real: Sequence.new() }, swaps = List<Swap>(), rng = random.new(seed)
+  for lanes in start { pair.apply(:append(lanes)) }
+  values = pair.picked_values(rejected)
+  takes_all = rng.below(2) == 0
+  for run in pair.real.runs((_, op) => not values.has(op.value)) {
+    if takes_all or rng.below(2) == 0 {
+      pair.add_swap(edit swaps, pair.values(run), few_lanes(edit rng))
+    }
+  }
+
+  expect pair.rewrite(swaps)
+  pair.compare()
+}
+
+// Blocks of up to three operations that don't overlap, so that only their order can be at fault.
+fn Pair.random_swaps(self, edit rng: random.Rng) -> List<Swap> {
+  var swaps = List<Swap>(), values = @plain.items.map(item => item.value)
+  rng.shuffle(edit values)
+  for block in values.chunks(1 + rng.below(3)).list().first_items(2 + rng.below(3)) {
+    @add_swap(edit swaps, block, few_lanes(edit rng))
+  }
+
+  swaps
+}
+
+// Generated picks seldom make a tangle, or several scattered blocks that are accepted.
+test "a list does what its replacements do one at a time, in any order" {
+  var rng = random.new(1), accepted = 0, tangled = 0
+  for _ in 0..1000 {
+    var pair = Pair { real: Sequence.new() }
+    for _ in 0..4 + rng.below(8) { pair.apply(:append(random_lanes(edit rng))) }
+    var swaps = pair.random_swaps(edit rng), one_by_one = copy pair.real
+    if swaps.all(swap => pair.plain.intruders(swap.block).is_empty()) {
+      tangled += Int(pair.plain.is_tangled(swaps))
+    }
+
+    if pair.rewrite(swaps) {
+      accepted += 1
+      rng.shuffle(edit swaps)
+      for swap in swaps { _ = one_by_one.replace(pair.ids_of(swap.block), swap.new) }
+    }
+
+    expect pair.real == one_by_one
+    pair.compare_layers()
+  }
+
+  // These show that the test reaches both outcomes.
+  expect accepted >= 200 and tangled >= 20
+}
+
+fn few_lanes(edit rng: random.Rng) -> List<Lanes> {
+  List.filled_by(rng.below(4), _ => random_lanes(edit rng))
 }
 
 fn random_lanes(edit rng: random.Rng) -> Lanes {
