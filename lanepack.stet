@@ -5,7 +5,7 @@
 
 pub module
 
-part rewrite, runs, terms, proofs/sequence, proofs/equality, proofs/lane_order
+part rewrite, runs, terms, proofs/sequence, proofs/equality, proofs/lane_order, proofs/runs
 
 import ./grid { Arrival, Cut, Grid, are_distinct, arrives }
 import ./reach

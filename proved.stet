@@ -2,7 +2,7 @@
 // proofs, and users can't import it.
 part proofs/proved
 
-import ./lanepack { Id, Op, Sequence, on_lane }
+import ./lanepack { Id, Op, Sequence, is_in_any, on_lane }
 
 type Numbers = Sequence<Int, Int>
 
@@ -157,7 +157,7 @@ proof fn packings_agree(
   prove every j in 0..ops.size { swapped_layers[j] <= layers[partner(j, at)] }
 }
 
-// What `retain` asks its closure about.
+// What `retain` or `runs` asks its closure about.
 pub data Question { id: Id, op: Op<Int, Int> }
 
 pub data Objection {}
@@ -184,6 +184,29 @@ pub fn retain_goes_by_each_answer(
     question = Question { id, op }
     if failing.has(question) { fail Objection {} }
     kept.has(question)
+  })
+}
+
+// This does the same for `runs`.
+pub fn runs_go_by_each_answer(
+  sequence: Numbers,
+  accepted: Set<Question>,
+  failing: Set<Question>,
+) -> List<List<Id>> {
+  claim fails == any id: Id {
+    sequence.get(id) is some(op) and failing.has(Question { id, op })
+  }
+
+  claim if succeeds {
+    sequence.are_runs(result) and every id: Id {
+      is_in_any(result, id) == (sequence.get(id) is some(op) and accepted.has(Question { id, op }))
+    }
+  }
+
+  sequence.runs((id, op) => {
+    question = Question { id, op }
+    if failing.has(question) { fail Objection {} }
+    accepted.has(question)
   })
 }
 

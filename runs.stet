@@ -10,15 +10,56 @@ pub fn Sequence.runs<T: Owned, Lane: Key + Copy + Owned, E>(
   self,
   accept: fn(Id, Op<T, Lane>) -> Bool fails E,
 ) -> List<List<Id>> fails E {
-  @runs_among(@ids().filter(id => accept(id, @ops.value_at(@used_slot(id)))))
+  claim if succeeds { @are_runs(result) }
+
+  // These call `accept`, so they only cover a closure that has no effects.
+  claim fails == any id: Id { @get(id) is some(op) and accept(id, op) fails }
+  claim if succeeds {
+    every id: Id {
+      is_in_any(result, id) == (@get(id) is some(op) and accept(id, op))
+    }
+  }
+
+  ids = @ids()
+  var accepted = List<Id>()
+  for done, id in ids {
+    invariant @is_layer_by_layer(accepted) and every other in accepted { ids[..done].has(other) }
+    invariant every other in ids[..done] {
+      @get(other) is some(op)
+        and accept(other, op) returns is_accepted
+        and accepted.has(other) == is_accepted
+    }
+
+    if accept(id, @ops.value_at(@used_slot(id))) { accepted.push(id) }
+  }
+
+  @runs_among(accepted)
 }
 
 fn Sequence.runs_among(self, accepted: [Id]) -> List<List<Id>> {
+  proved require @is_layer_by_layer(accepted) and every id in accepted { @has(id) }
+  claim @are_runs(result) and every id: Id { is_in_any(result, id) == accepted.has(id) }
+
   var runs = List<List<Id>>(), run_by_id = Map<Id, Size>()
-  for id in accepted {
+  for done, id in accepted {
+    invariant is_index_of(run_by_id, runs)
+    invariant every other: Id { run_by_id.has(other) == accepted[..done].has(other) }
+    invariant @are_runs(runs)
+
+    spec before = runs
     run = @run_to_join(id, run_by_id) else runs.size
+    prove every i, own in runs { @continues(id, own) == (i == run) }
+    prove every own in runs {
+      every other in own { other != id and @level(other) <= @level(id) }
+    }
+
     if run == runs.size { runs.push([id]) } else { runs[run].push(id) }
     run_by_id[id] = run
+    proof if run == before.size {
+      @new_run_keeps_runs(before, id, runs)
+    } else {
+      @joining_keeps_runs(before, id, run, runs)
+    }
   }
 
   runs
@@ -26,11 +67,26 @@ fn Sequence.runs_among(self, accepted: [Id]) -> List<List<Id>> {
 
 // Returns the run that has the operation just before this one on every one of its lanes.
 fn Sequence.run_to_join(self, id: Id, run_by_id: Map<Id, Size>) -> Size? {
+  proved require @has(id)
+  claim every run: Size {
+    (result == run) == every lane: Lane {
+      if @uses(id, lane) { @follows_run(id, lane, run_by_id, run) }
+    }
+  }
+
   lanes = @ops.value_at(@used_slot(id)).lanes
   run = try @run_before(id, lanes[0], run_by_id)
   if lanes.all(lane => @run_before(id, lane, run_by_id) == run) { run } else { none }
 }
 
 fn Sequence.run_before(self, id: Id, lane: Lane, run_by_id: Map<Id, Size>) -> Size? {
-  run_by_id.get(@ops.id_at(try @grid.previous(@used_slot(id), lane)))
+  claim every run: Size {
+    if @uses(id, lane) { (result == run) == @follows_run(id, lane, run_by_id, run) }
+  }
+
+  proof @is_packed()
+  previous = @ops.id_at(try @grid.previous(@used_slot(id), lane))
+  prove @uses(previous, lane) and @level(previous) < @level(id)
+  prove if @uses(id, lane) { @is_just_before(previous, id, lane) }
+  run_by_id.get(previous)
 }

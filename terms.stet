@@ -254,3 +254,44 @@ pub spec fn Sequence.are_dependencies(self, ids: [Id], id: Id) -> Bool {
     ids.has(a) == any b: Id { (b == id or ids.has(b)) and @precedes(a, b) }
   }
 }
+
+// Whether both operations use a lane, and the first is the last one there that's before the second.
+pub spec fn Sequence.is_just_before(self, a: Id, b: Id, lane: Lane) -> Bool {
+  @uses(a, lane) and @uses(b, lane) and @level(a) < @level(b) and every other: Id {
+    if @uses(other, lane) and @level(other) < @level(b) { @level(other) <= @level(a) }
+  }
+}
+
+// Whether, on every one of an operation's lanes, the operation just before it is in this run.
+pub spec fn Sequence.continues(self, id: Id, run: [Id]) -> Bool {
+  every lane: Lane {
+    if @uses(id, lane) {
+      any other in run { @is_just_before(other, id, lane) }
+    }
+  }
+}
+
+// Whether these are operations, layer by layer, and each but the first continues the run.
+pub spec fn Sequence.is_run(self, run: [Id]) -> Bool {
+  not run.is_empty()
+    and (every id in run { @has(id) })
+    and @is_layer_by_layer(run)
+    and every at in 1..run.size { @continues(run[at], run) }
+}
+
+// Whether these are runs that share nothing, by their first layers, and none could join another.
+pub spec fn Sequence.are_runs(self, runs: [List<Id>]) -> Bool {
+  (every run in runs { @is_run(run) })
+    and (every run in runs {
+      every other in runs { not @continues(run[0], other) }
+    })
+    and every j in 0..runs.size {
+      every i in 0..j {
+        @level(runs[i][0]) <= @level(runs[j][0]) and every id in runs[i] { not runs[j].has(id) }
+      }
+    }
+}
+
+pub spec fn is_in_any(lists: [List<Id>], id: Id) -> Bool {
+  any list in lists { list.has(id) }
+}
