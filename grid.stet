@@ -29,8 +29,15 @@ internal fn Grid.layer(self, slot: Slot) -> Size {
 
 // Returns every slot, layer by layer.
 internal fn Grid.slots(self) -> List<Slot> {
+  claim every slot: Slot { result.has(slot) == @has(slot) }
+
   var all = List<Slot>()
-  for layer in 0..@layers.depth() { all.append(@layers.members_of(layer)) }
+  for layer in 0..@layers.depth() {
+    invariant every slot: Slot { all.has(slot) == (0 <= @level(slot) < layer) }
+
+    all.append(@layers.members_of(layer))
+  }
+
   all
 }
 
@@ -158,7 +165,12 @@ internal fn Grid.change(edit self, gone: Set<Slot>, cut: Cut, arrivals: [Arrival
 }
 
 // Takes out every slot. A new grid would take time for each slot that has ever been used.
-internal fn Grid.clear(edit self) { @take_out(Set.of(@slots())) }
+internal fn Grid.clear(edit self) {
+  proved require @is_packed()
+  claim @is_packed() and every slot: Slot { not @has(slot) }
+
+  @take_out(Set.of(@slots()))
+}
 
 // Adds slots to their rows and layers. Returns those that follow them, which haven't made room yet.
 fn Grid.put_in(edit self, cut: Cut, arrivals: [Arrival<Lane>]) -> List<Slot> {
