@@ -5,12 +5,14 @@
 
 pub module
 
-part rewrite, runs, terms, proofs/sequence, proofs/equality, proofs/lane_order, proofs/runs
+part rewrite, runs, terms, proofs/sequence, proofs/equality, proofs/lane_order
+part proofs/rewrite_checks, proofs/rewrite, proofs/runs
 
 import ./grid { Arrival, Cut, Grid, are_distinct, arrives }
 import ./reach
+import ./rows { has_no_repeats }
 import ./slots { Slot, Slots }
-import ./units { Obstacle, Owners, Unit }
+import ./units { Owners, Unit, is_lineup, turn_of, unit_of }
 
 // Refers to one operation, wherever it moves, until it's removed. Use it only with the sequence
 // that it came from, or with a later copy of that. A sequence and what's extracted from it never

@@ -295,3 +295,117 @@ pub spec fn Sequence.are_runs(self, runs: [List<Id>]) -> Bool {
 pub spec fn is_in_any(lists: [List<Id>], id: Id) -> Bool {
   any list in lists { list.has(id) }
 }
+
+pub spec fn Sequence.block_uses(self, block: [Id], lane: Lane) -> Bool {
+  any id in block { @uses(id, lane) }
+}
+
+// Whether some operation of one block depends on some operation of another.
+pub spec fn Sequence.waits_for(self, later: [Id], earlier: [Id]) -> Bool {
+  any a in later {
+    any b in earlier { @depends_on(a, b) }
+  }
+}
+
+// Whether these are two or more blocks, each of which waits for the next, and the last for the
+// first.
+pub spec fn Sequence.is_tangle(self, rewrites: [Rewrite<T, Lane>], positions: [Size]) -> Bool {
+  positions.size >= 2
+    and positions.all_distinct(position => position)
+    and (every position in positions { position < rewrites.size })
+    and (every at in 1..positions.size {
+      @waits_for(rewrites[positions[at - 1]].block, rewrites[positions[at]].block)
+    })
+    and @waits_for(rewrites[positions[positions.size - 1]].block, rewrites[positions[0]].block)
+}
+
+// Whether what a refusal says of these rewrites is true.
+pub spec fn Sequence.is_reason(
+  self,
+  refusal: RewriteRefusal<Lane>,
+  rewrites: [Rewrite<T, Lane>],
+) -> Bool {
+  match refusal {
+    :refused_alone(position, reason) => rewrites.get(position) is some(rewrite) and match reason {
+      :empty_block => rewrite.block.is_empty()
+      :no_lanes => any op in rewrite.ops { op.lanes.is_empty() }
+      :unknown_id(id) => rewrite.block.has(id) and not @has(id)
+      :interrupted_by(id) => @interrupts(id, rewrite.block)
+    }
+    :foreign_lane(position, lane) => {
+      rewrites.get(position) is some(rewrite)
+        and (any op in rewrite.ops { op.lanes.has(lane) })
+        and not @block_uses(rewrite.block, lane)
+    }
+    :shared_op(first, second, id) => {
+      first < second < rewrites.size
+        and @has(id)
+        and rewrites[first].block.has(id)
+        and rewrites[second].block.has(id)
+    }
+    :tangled(positions) => @is_tangle(rewrites, positions)
+  }
+}
+
+// Whether each of a rewrite's new operations uses one or more of its block's lanes, and no other.
+pub spec fn Sequence.stays_on_its_lanes(self, rewrite: Rewrite<T, Lane>) -> Bool {
+  every op in rewrite.ops {
+    not op.lanes.is_empty() and every lane in op.lanes { @block_uses(rewrite.block, lane) }
+  }
+}
+
+pub spec fn are_apart<T: Owned, Lane: Owned>(rewrites: [Rewrite<T, Lane>]) -> Bool {
+  every j in 0..rewrites.size {
+    every i in 0..j {
+      every id in rewrites[i].block { not rewrites[j].block.has(id) }
+    }
+  }
+}
+
+// Whether there's no reason to refuse these rewrites.
+pub spec fn Sequence.can_rewrite(self, rewrites: [Rewrite<T, Lane>]) -> Bool {
+  (every rewrite in rewrites { @is_block(rewrite.block) and @stays_on_its_lanes(rewrite) })
+    and are_apart(rewrites)
+    and every positions: List<Size> { not @is_tangle(rewrites, positions) }
+}
+
+pub spec fn is_replaced<T: Owned, Lane: Owned>(rewrites: [Rewrite<T, Lane>], id: Id) -> Bool {
+  any rewrite in rewrites { rewrite.block.has(id) }
+}
+
+// Whether just the blocks have gone, and just their replacements have come, with these new ids. On
+// each lane, a replacement is on the same side as its block was of other operations, and of what
+// replaced them.
+pub spec fn Sequence.has_rewritten(
+  self,
+  before: Sequence<T, Lane>,
+  rewrites: [Rewrite<T, Lane>],
+  added: [List<Id>],
+) -> Bool {
+  added.size == rewrites.size
+    and (every id: Id {
+      @has(id) == ((before.has(id) and not is_replaced(rewrites, id)) or is_in_any(added, id))
+    })
+    and (every i, rewrite in rewrites { @has_added_all(before, added[i], rewrite.ops) })
+    and (every i, rewrite in rewrites {
+      every new in added[i] {
+        every replaced in rewrite.block { @stands_in_for(before, new, replaced) }
+      }
+    })
+    and every i in 0..added.size {
+      every j in 0..added.size {
+        if i != j {
+          (every id in added[i] { not added[j].has(id) })
+            and not (before.block_precedes(rewrites[i].block, rewrites[j].block)
+              and @block_precedes(added[j], added[i]))
+        }
+      }
+    }
+}
+
+// Whether some operation of one block precedes some operation of another.
+pub spec fn Sequence.block_precedes(self, first: [Id], second: [Id]) -> Bool {
+  any a in first {
+    any b in second { @precedes(a, b) }
+  }
+}
