@@ -2,7 +2,7 @@
 // proofs, and users can't import it.
 part proofs/proved
 
-import ./lanepack { Id, Op, Sequence, is_in_any, on_lane }
+import ./lanepack { Id, Op, Rewrite, Sequence, is_in_any, on_lane }
 
 type Numbers = Sequence<Int, Int>
 
@@ -208,6 +208,23 @@ pub fn runs_go_by_each_answer(
     if failing.has(question) { fail Objection {} }
     accepted.has(question)
   })
+}
+
+// Any of the runs that were found can be rewritten together, given replacements on their own lanes.
+pub fn runs_can_be_rewritten(
+  edit sequence: Numbers,
+  runs: [List<Id>],
+  rewrites: [Rewrite<Int, Int>],
+) {
+  proved require sequence.are_runs(runs) and rewrites.all_distinct(rewrite => rewrite.block)
+  proved require every rewrite in rewrites {
+    runs.has(rewrite.block) and sequence.stays_on_its_lanes(rewrite)
+  }
+
+  claim succeeds
+
+  proof sequence.runs_allow(runs, rewrites)
+  _ = sequence.rewrite(copy rewrites)
 }
 
 pub type Track = drums | bass

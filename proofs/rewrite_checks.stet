@@ -120,7 +120,7 @@ proof fn Sequence.chain_keeps_turns(self, plan: Plan, later: Id, earlier: Id) {
 }
 
 // Blocks can't be tangled if each has a rank, and only waits for others of lower rank.
-internal proof fn Sequence.ranks_rule_out_tangle(
+proof fn Sequence.ranks_rule_out_tangle(
   self,
   rewrites: [Rewrite<T, Lane>],
   ranks: [Int],
