@@ -210,6 +210,42 @@ pub fn runs_go_by_each_answer(
   })
 }
 
+// A list that's accepted gives the same layers as making its replacements one at a time, in any
+// order, and none of those is refused. `turns` lists the rewrites' positions in that order.
+pub fn one_at_a_time_is_the_same(
+  sequence: Numbers,
+  rewrites: [Rewrite<Int, Int>],
+  turns: [Size],
+) -> Bool {
+  proved require sequence.can_rewrite(rewrites) and turns.all_distinct(position => position)
+  proved require every position: Size { turns.has(position) == (position < rewrites.size) }
+  claim succeeds and result
+
+  // Only the proof uses the plan, which gives an order that both ways keep to.
+  _plan = sequence.plan_for(rewrites)
+  var together = copy sequence, apart = copy sequence
+  _added_together = together.rewrite(copy rewrites)
+  proof together.rewrite_keeps_to_plan(sequence, _plan, rewrites, turns, _added_together)
+
+  var added = List.filled(rewrites.size, List<Id>())
+  proof apart.start_keeps_to_plan(sequence, _plan, rewrites, added)
+  for done, position in turns {
+    invariant apart.keeps_to_plan(sequence, _plan, rewrites, turns[..done], added)
+
+    spec (was, was_added) = (apart, added)
+    proof apart.is_still_a_block(sequence, _plan, rewrites, turns[..done], added, position)
+    ids = apart.replace(rewrites[position].block, rewrites[position].ops)
+    added[position] = ids
+    proof apart.replace_keeps_to_plan(was, sequence, _plan, rewrites, turns, done, was_added, added)
+  }
+
+  _ids = together.ids()
+  proof together.plan_decides_lanes(
+    apart, sequence, _plan, rewrites, turns, _added_together, added, _ids,
+  )
+  same_lanes_make_equal_layers(together, apart)
+}
+
 // Any of the runs that were found can be rewritten together, given replacements on their own lanes.
 pub fn runs_can_be_rewritten(
   edit sequence: Numbers,

@@ -40,9 +40,10 @@ pub fn Sequence.rewrite(edit self, take rewrites: List<Rewrite<T, Lane>>) -> Lis
 }
 
 // Which rewrite replaces each slot, and the order in which to pack the blocks and the other slots.
-data Plan { owners: Owners, order: List<Unit> }
+internal data Plan { owners: Owners, order: List<Unit> }
 
-fn Sequence.plan_for(self, rewrites: [Rewrite<T, Lane>]) -> Plan fails RewriteRefusal<Lane> {
+internal fn Sequence.plan_for(self, rewrites: [Rewrite<T, Lane>]) -> Plan
+    fails RewriteRefusal<Lane> {
   claim succeeds == @can_rewrite(rewrites)
   claim if fails RewriteRefusal(refusal) { @is_reason(refusal, rewrites) }
   claim if succeeds { @is_plan(result, rewrites) }

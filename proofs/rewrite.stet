@@ -155,7 +155,7 @@ proof fn Sequence.plan_fits(
 }
 
 proof fn new_units_are_exact(added: [List<Slot>]) {
-  require are_disjoint(added) and added.size <= 1 << 48
+  require are_disjoint(added) and added.size <= Size.max_items()
   claim every position, own in added {
     every slot in own { new_unit(added, slot) is :block(found) and found == position }
   }

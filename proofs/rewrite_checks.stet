@@ -20,7 +20,8 @@ spec fn Sequence.are_owners(self, owners: Owners, rewrites: [Rewrite<T, Lane>]) 
 }
 
 spec fn Sequence.is_plan(self, plan: Plan, rewrites: [Rewrite<T, Lane>]) -> Bool {
-  @are_owners(plan.owners, rewrites)
+  rewrites.size <= Size.max_items()
+    and @are_owners(plan.owners, rewrites)
     and (every rewrite in rewrites { @stays_on_its_lanes(rewrite) })
     and is_lineup(@grid, plan.owners, plan.order)
 }
