@@ -137,7 +137,6 @@ internal proof fn Sequence.rewrite_keeps_to_plan(
   claim @keeps_to_plan(before, plan, rewrites, done, added)
 
   prove every i in 0..rewrites.size { done.has(Size(i)) }
-  prove @has_swapped(before, rewrites, done, added)
 
   @turns_are_exact(before, plan, rewrites, done, added)
   before.turns_follow_slots(plan, rewrites)
@@ -231,7 +230,6 @@ internal proof fn Sequence.is_still_a_block(
 
   @turns_are_exact(before, plan, rewrites, done, added)
   block = rewrites[position].block
-  prove every id in block { before.has(id) and @has(id) }
   prove every id: Id {
     if @has(id) {
       block.has(id) == (before.turn_with(plan, added, id) == block_turn(plan, position))
@@ -277,7 +275,6 @@ internal proof fn Sequence.replace_keeps_to_plan(
   claim @keeps_to_plan(before, plan, rewrites, turns[..done + 1], added)
 
   was.is_still_a_block(before, plan, rewrites, turns[..done], was_added, position)
-  @order_is_the_same(was)
   @replace_swaps(
     was,
     before,
@@ -289,15 +286,11 @@ internal proof fn Sequence.replace_keeps_to_plan(
     added,
   )
   was.turns_are_exact(before, plan, rewrites, turns[..done], was_added)
-  prove every id in block {
-    before.has(id) and before.turn_with(plan, was_added, id) == block_turn(plan, position)
-  }
 
   prove every lane: Lane {
     if before.block_uses(block, lane) { was.block_uses(block, lane) }
   }
 
-  prove was.stays_on_its_lanes(rewrites[position])
   @neighbors_carry_over(was, rewrites[position], added[position])
   before.turns_carry_over(plan, was_added, added, position)
   @replace_is_in_turn(was, before, plan, block, position, was_added, added)
@@ -353,10 +346,7 @@ proof fn Sequence.replace_swaps(
   }
 
   prove @keeps_ids(before)
-  prove every other in was_done { @has_added_all(before, added[other], rewrites[other].ops) } by {
-    prove added[other] == was_added[other]
-      and was.has_added_all(before, was_added[other], rewrites[other].ops)
-  }
+  prove every other in was_done { @has_added_all(before, added[other], rewrites[other].ops) }
 }
 
 // What's on either side of a replacement was on that side of some operation of its block.
@@ -495,7 +485,6 @@ internal proof fn Sequence.plan_decides_lanes<T: Owned + Equal, Lane: Key + Copy
   twins = ids.map(id => twin_of(added, other_added, id))
   ops = ids.filter_map(id => @get(id))
   prove ops.size == ids.size and every i, id in ids { @holds(id, ops[i]) }
-  prove @is_made_of(ids, ops)
   prove every id: Id {
     if other.has(id) { ids.has(twin_of(other_added, added, id)) and twins.has(id) }
   }
@@ -511,7 +500,6 @@ internal proof fn Sequence.plan_decides_lanes<T: Owned + Equal, Lane: Key + Copy
     every i in 0..j { twins[i] != twins[j] }
   }
 
-  prove other.is_made_of(twins, ops)
   @lanes_follow_list(ids, ops)
   other.lanes_follow_list(twins, ops)
 }

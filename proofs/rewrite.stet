@@ -146,12 +146,9 @@ proof fn Sequence.plan_fits(
   }
 
   @turns_follow_slots(plan, rewrites)
-  new_units_are_exact(added)
   prove every slot: Slot {
     plan.order.has(:lone(slot)) == (@ops.is_used(slot) and not plan.owners.has(slot))
   }
-
-  prove every slot: Slot { not (is_added(added, slot) and @ops.is_used(slot)) }
 }
 
 proof fn new_units_are_exact(added: [List<Slot>]) {

@@ -137,7 +137,6 @@ proof fn Sequence.ranks_rule_out_tangle(
   claim not @is_tangle(rewrites, positions)
 
   if @is_tangle(rewrites, positions) {
-    prove every at in 1..positions.size { ranks[positions[at]] < ranks[positions[at - 1]] }
     prove every at in 1..positions.size { ranks[positions[at]] < ranks[positions[0]] }
   }
 }

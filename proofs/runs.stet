@@ -54,10 +54,6 @@ proof fn Sequence.joining_keeps_runs(
   require every i, run in before { i == joined or runs[i] == run }
   claim @are_runs(runs)
 
-  prove every other: Id {
-    if @continues(other, before[joined]) { @continues(other, runs[joined]) }
-  }
-
   prove every run in before { not @continues(run[0], runs[joined]) }
   prove @is_run(runs[joined])
 }
@@ -74,7 +70,6 @@ proof fn Sequence.step_enters_at_first(self, run: [Id], at: Int, outside: Id) {
   if at > 0 {
     @is_packed()
     prove @continues(run[at], run)
-    prove any earlier in 0..at { @precedes(outside, run[earlier]) }
     prove every earlier in 0..at {
       if @precedes(outside, run[earlier]) { @level(outside) < @level(run[0]) }
     } by {
@@ -109,7 +104,6 @@ internal proof fn Sequence.runs_allow(self, runs: [List<Id>], rewrites: [Rewrite
   claim @can_rewrite(rewrites)
 
   prove are_apart(rewrites)
-  prove every rewrite in rewrites { @is_run(rewrite.block) }
 
   ranks = rewrites.map(rewrite => if rewrite.block.first() is some(id) { @level(id) } else { -1 })
   prove every i, rewrite in rewrites {

@@ -55,7 +55,6 @@ proof fn order_is_a_lineup<Lane: Key + Copy + Owned>(
     }
   } by {
     row = grid.rows.row(lane)
-    prove every j in 1..row.size { grid.rows.previous(row[j], lane) == row[j - 1] }
     prove every j in 1..row.size {
       unit_of(owners, row[j - 1]) == unit_of(owners, row[j])
         or is_need(grid, owners, row[j], unit_of(owners, row[j - 1]))
