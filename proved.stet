@@ -251,16 +251,16 @@ pub fn runs_can_be_rewritten(
   edit sequence: Numbers,
   runs: [List<Id>],
   rewrites: [Rewrite<Int, Int>],
-) {
+) -> List<List<Id>> {
   proved require sequence.are_runs(runs) and rewrites.all_distinct(rewrite => rewrite.block)
   proved require every rewrite in rewrites {
     runs.has(rewrite.block) and sequence.stays_on_its_lanes(rewrite)
   }
 
-  claim succeeds
+  claim succeeds and sequence.has_rewritten(old sequence, rewrites, result)
 
   proof sequence.runs_allow(runs, rewrites)
-  _ = sequence.rewrite(copy rewrites)
+  sequence.rewrite(copy rewrites)
 }
 
 pub type Track = drums | bass
@@ -270,4 +270,6 @@ pub type Track = drums | bass
 pub fn edit_song(edit song: Sequence<Text, Track>, block: [Id]) {
   _ = song.append("count in", [:drums])
   _ = song.replace(block, [Op { value: "groove", lanes: [:drums, :bass] }])
+  fills = song.runs((_, op) => op.value == "fill")
+  _ = song.rewrite(fills.map(run => Rewrite { block: run, ops: [] }))
 }
