@@ -27,16 +27,7 @@ None.
 - Given a removed id, `get`, `layer_of`, `position` and `remove` return none, and `has` returns false. Every other call refuses it.
 - Sequences have no tag, so only a sequence and its extracts tell their ids apart. Two unrelated sequences, two extracts of one, or two copies that were edited separately can have equal ids. After going back to a saved copy, the next operation can get the id of one that was undone.
 - An operation's layer is instant to read, even though that makes it slow to remove from the front of a long chain one at a time.
-
-### Rewrites
-- On each of a block's lanes, its replacements take its place, in the order given. There may be none. Other operations keep their ids, and an empty list changes nothing.
-- A list is refused if `replace` would refuse one of its rewrites on the sequence as it stood, if two blocks share an operation, if a replacement uses a lane that its own block doesn't, or if blocks are tangled.
 - Blocks are tangled if, with each taken as one operation on all of its lanes, two or more would each have to come before the other, directly or through other operations or blocks. The replacements make no difference to that.
-- A refusal gives the rewrite's position, counting from 0, and any id or lane at fault. A shared operation gives both positions, and a tangle gives those of the blocks on one loop, each once. If several reasons are true, it may give any of them.
+- A tangle's refusal names the blocks on one loop, each once. If several reasons to refuse a list of rewrites are true, any of them may be given.
 - A rewrite's refusal has its own type, so a program that matches on every case of `Refusal` needs no change.
-
-### Runs
-- The caller's test is asked once about each operation, layer by layer, and if it fails, so does the call.
-- A rejected operation is in no run. An accepted one joins a run if, on every one of its lanes, the operation just before it is in that same run. Otherwise it starts a new one.
-- Each run is listed layer by layer, and the runs are listed by the layers of their first operations, with ties in any order.
-- Finding the runs and applying rewrites each take time roughly in proportion to the sequence and the rewrites, however many layers the blocks span, and also when refusing.
+- Runs that start in the same layer may be listed in any order.
