@@ -1,7 +1,7 @@
 # Notes
 
 ## Open questions about the spec
-None.
+- **What should a rename do if another lane already has the new name?** The ticket doesn't say. Joining the two lanes could put two operations on one lane in a layer, or else move them, which rules 1 and 11 forbid. So it's refused, and the refusal gives the new name. That holds even where the two lanes never meet in a layer, since the new name wouldn't find just what the old one did. To swap two names, go through a third.
 
 ## Rules that must always hold
 1. No layer uses a lane twice.
@@ -14,6 +14,8 @@ None.
 8. A list of rewrites is applied whole or not at all, and is refused only for a true reason.
 9. An accepted list of rewrites gives the same layers as making its replacements one at a time, in any order.
 10. The runs that are found can always be rewritten together, all or any of them, given replacements on their own lanes.
+11. After a rename, the ids that I hold find the same operations, in the same layers, with nothing altered but that lane's name.
+12. A rename that's refused changes nothing.
 
 ## Other rules
 - An operation has to use at least one lane. Its lanes are kept as they're given, and one that's named twice is occupied once.
@@ -29,5 +31,6 @@ None.
 - An operation's layer is instant to read, even though that makes it slow to remove from the front of a long chain one at a time.
 - Blocks are tangled if, with each taken as one operation on all of its lanes, two or more would each have to come before the other, directly or through other operations or blocks. The replacements make no difference to that.
 - A tangle's refusal names the blocks on one loop, each once. If several reasons to refuse a list of rewrites are true, any of them may be given.
-- A rewrite's refusal has its own type, so a program that matches on every case of `Refusal` needs no change.
+- A rewrite's refusal and a rename's each have their own type, so a program that matches on every case of `Refusal` needs no change.
 - Runs that start in the same layer may be listed in any order.
+- A rename whose old name nothing uses is refused for that reason, whatever the new name is.
