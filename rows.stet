@@ -110,6 +110,14 @@ internal fn Rows.remove(edit self, lane: Lane, start: Size, end: Size, gone: Set
   }
 }
 
+// Moves a lane's row and its links to a name that no lane has.
+internal fn Rows.rename(edit self, old_name: Lane, new_name: Lane) {
+  row = @rows.swap_remove(old_name) else panic("the lane is in use")
+  unlink(edit @links, old_name, row.slots)
+  relink(edit @links, new_name, row.slots, 0, row.slots.size)
+  @rows[new_name] = row
+}
+
 fn splice_row<Lane: Key + Copy + Owned>(
   edit row: List<Slot>,
   edit links: List<Map<Lane, Link>>,

@@ -20,6 +20,17 @@ test "a lane is forgotten when its last slot leaves" {
   expect rows.lanes().is_empty() and rows.row("a").is_empty() and rows.links_of(4).is_empty()
 }
 
+test "a renamed lane takes its row and its links with it" {
+  var rows = Rows<Text>.new()
+  rows.insert("a", 0, [0, 1, 2])
+  rows.insert("b", 0, [3, 1])
+  rows.rename("a", "x")
+  expect rows.lanes().sorted() == ["b", "x"] and rows.row("x") == [0, 1, 2]
+  expect rows.link(1, "x") == Link { previous: 0, next: 2 }
+  expect rows.row("a").is_empty() and [0, 1, 2].all(slot => not rows.uses(slot, "a"))
+  expect rows.row("b") == [3, 1] and rows.link(1, "b") == Link { previous: 3, next: none }
+}
+
 // Whether a row can grow by this much without asking for memory.
 fn Rows.has_room_for(edit self, lane: Lane, more: Size) -> Bool {
   edit row = @rows.get(lane) else return false
