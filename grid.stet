@@ -172,6 +172,11 @@ internal fn Grid.clear(edit self) {
   @take_out(Set.of(@slots()))
 }
 
+// Gives a lane a name that no other has. No slot's neighbors change, so nothing moves.
+internal fn Grid.rename_lane(edit self, old_name: Lane, new_name: Lane) {
+  @rows.rename(old_name, new_name)
+}
+
 // Adds slots to their rows and layers. Returns those that follow them, which haven't made room yet.
 fn Grid.put_in(edit self, cut: Cut, arrivals: [Arrival<Lane>]) -> List<Slot> {
   proved require are_distinct(arrivals) and every arrival in arrivals { @is_absent(arrival.slot) }

@@ -5,7 +5,7 @@
 
 pub module
 
-part rewrite, runs, terms, proofs/sequence, proofs/equality, proofs/lane_order
+part rename, rewrite, runs, terms, proofs/sequence, proofs/equality, proofs/lane_order
 part proofs/rewrite_checks, proofs/rewrite, proofs/one_at_a_time, proofs/runs
 
 import ./grid { Arrival, Cut, Grid, are_distinct, arrives }

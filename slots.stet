@@ -43,7 +43,7 @@ internal fn Slots.id_at(self, slot: Slot) -> Id {
   Id { slot, serial: @entries[slot].serial, generation: @generation }
 }
 
-internal fn Slots.value_at(self, slot: Slot) -> read T {
+internal fn Slots.value_at(self, slot: Slot) -> edit T {
   @entries[slot].value else panic("the slot is in use")
 }
 
