@@ -20,6 +20,7 @@ type Edit =
   | retain_unless_on(Lane)
   | replace(List<Pick>, List<Lanes>)
   | rewrite(List<(List<Pick>, List<Lanes>)>)
+  | rename_lane(Lane, Lane)
 
 // An operation's value is its position in `ids`, which keeps the ids of removed operations too.
 type Pair { real: Sequence<Int, Lane>, plain: Plain = Plain {}, ids: List<Id> = [] }
@@ -87,7 +88,20 @@ fn Pair.apply(edit self, step: Edit) {
 
       _ = @rewrite(swaps)
     }
+    :rename_lane(old_name, new_name) => @rename_lane(old_name, new_name)
   }
+}
+
+fn Pair.rename_lane(edit self, old_name: Lane, new_name: Lane) {
+  @real.rename_lane(old_name, new_name) catch refusal {
+    expect not @plain.can_rename(old_name, new_name)
+    expect refusal
+      == if @plain.uses(old_name) { :name_taken(new_name) } else { :unknown_lane(old_name) }
+    return
+  }
+
+  expect @plain.can_rename(old_name, new_name)
+  @plain.rename_lane(old_name, new_name)
 }
 
 fn Pair.replace(edit self, block: [Int], items: [Item]) {
@@ -253,9 +267,15 @@ fn Pair.compare(self) {
 }
 
 // This doesn't rely on the plain version, which could share a mistake about where an edit goes.
-fn keeps_order(before: Sequence<Int, Lane>, after: Sequence<Int, Lane>) -> Bool {
+fn keeps_order(before: Sequence<Int, Lane>, step: Edit, after: Sequence<Int, Lane>) -> Bool {
   before.lanes().all(lane => {
-    before.lane(lane).filter(id => after.has(id)) == after.lane(lane).filter(id => before.has(id))
+    name = match step {
+      :rename_lane(old_name, new_name) if lane == old_name and before.lane_size(new_name) == 0 =>
+        new_name
+      else => lane
+    }
+
+    before.lane(lane).filter(id => after.has(id)) == after.lane(name).filter(id => before.has(id))
   })
 }
 
@@ -270,7 +290,7 @@ test "it agrees with the plain version after every edit" (start: Start, edits: E
     before = copy pair.real
     pair.apply(step)
     pair.compare()
-    expect keeps_order(before, pair.real)
+    expect keeps_order(before, step, pair.real)
     expect pair.real == Sequence.of(pair.plain.items)
     expect (pair.real == before) == (pair.real.layers() == before.layers())
   }
@@ -407,18 +427,45 @@ test "it agrees with the plain version over a long run" {
     picks = List.filled_by(2, _ => u8(rng.below(256)))
     all_lanes = List.filled_by(2, _ => random_lanes(edit rng))
     before = copy pair.real
-    pair.apply(match rng.below(5) {
+    step: Edit = match rng.below(5) {
       0 => :append(all_lanes[0])
       1 => :insert_all(picks[0], all_lanes)
       2 => :insert_after(picks[0], all_lanes[0])
       3 => :remove_all(picks)
       else => :replace(picks, all_lanes)
-    })
+    }
 
-    expect keeps_order(before, pair.real)
+    pair.apply(step)
+    expect keeps_order(before, step, pair.real)
   }
 
   pair.compare()
+}
+
+// Generated edits soon use every name, and then no lane can be renamed. Here one is kept spare.
+test "edits go on as in the plain version after each of many renames" {
+  var pair = Pair { real: Sequence.new() }, rng = random.new(each(u64(1), 2, 3))
+  var spare: Lane = 0, renamed = 0
+  for _ in 0..100 {
+    names = List.filled_by(lane_count, lane => Lane(lane)).filter(lane => lane != spare)
+    (a, b) = (names[rng.below(names.size)], names[rng.below(names.size)])
+    pick = u8(rng.below(256))
+    pair.apply(match rng.below(5) {
+      0 => :append(:two(a, b))
+      1 => :insert(pick, :three(a, b, a))
+      2 => :remove(pick)
+      3 => :replace([pick], [:one(a), :two(b, a)])
+      else => :rewrite([([pick], [:two(a, b)])])
+    })
+
+    old_name = names[rng.below(names.size)]
+    renamed += Int(pair.plain.can_rename(old_name, spare))
+    pair.apply(:rename_lane(old_name, spare))
+    spare = old_name
+    pair.compare()
+  }
+
+  expect renamed >= 75
 }
 
 test "swapping independent neighbors leaves the layers equal" (all_lanes: List<Lanes>, seed: u64) {

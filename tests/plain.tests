@@ -34,6 +34,18 @@ pub fn Plain.insert(edit self, layer: Int, new: [Item]) {
 
 pub fn Plain.remove(edit self, values: [Int]) { @items.retain(item => not values.has(item.value)) }
 
+pub fn Plain.uses(self, lane: Lane) -> Bool { @items.any(item => item.lanes.has(lane)) }
+
+pub fn Plain.can_rename(self, old_name: Lane, new_name: Lane) -> Bool {
+  @uses(old_name) and (new_name == old_name or not @uses(new_name))
+}
+
+pub fn Plain.rename_lane(edit self, old_name: Lane, new_name: Lane) {
+  for edit item in @items {
+    item.lanes = item.lanes.map(lane => if lane == old_name { new_name } else { lane })
+  }
+}
+
 // Returns the values that come after one of these and share a lane with it, or with one that does.
 pub fn Plain.dependents(self, values: [Int]) -> List<Int> { reached(@items, values) }
 
