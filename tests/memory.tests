@@ -36,6 +36,13 @@ test "a wide operation that's removed leaves no room behind for the next one to 
   expect bytes_to_copy(sequence) < 2 * bytes_to_copy(rebuilt(sequence))
 }
 
+test "a lane's old names leave no room behind" {
+  var sequence = Numbers.new()
+  for _ in 0..rounds { _ = sequence.append(0, [0, -1]) }
+  for name in 0..width { sequence.rename_lane(name, name + 1) }
+  expect bytes_to_copy(sequence) < 2 * bytes_to_copy(rebuilt(sequence))
+}
+
 type Bulk = wide_operation | wide_layer | both
 type Removal = one_by_one | remove_all | retain | replace | rewrite
 
