@@ -174,6 +174,11 @@ internal fn Grid.clear(edit self) {
 
 // Gives a lane a name that no other has. No slot's neighbors change, so nothing moves.
 internal fn Grid.rename_lane(edit self, old_name: Lane, new_name: Lane) {
+  proved require @is_packed()
+  proved require not @rows.row(old_name).is_empty() and @rows.row(new_name).is_empty()
+  claim @is_packed() and identical(@layers, old @layers)
+  claim @rows.has_renamed(old @rows, old_name, new_name)
+
   @rows.rename(old_name, new_name)
 }
 

@@ -49,8 +49,11 @@ pub type Sequence<T: Owned, Lane: Key + Copy + Owned> { ops: Slots<Op<T, Lane>>,
         and every lane: Lane { @grid.rows.uses(slot, lane) == op.lanes.has(lane) }
     }
   }
-  // Operations that share a lane never change order, and an id never comes to mean another one.
-  claim every pub method { @keeps_order(old self) and @keeps_ids(old self) }
+  // Operations that share a lane never change order.
+  claim every pub method { @keeps_order(old self) }
+  // An id never comes to mean another operation. `rename_lane` claims that for itself, since it
+  // does change one name in an operation's lanes.
+  claim every pub method except [rename_lane] { @keeps_ids(old self) }
   claim every pub method { @issues_like(old self) }
 
 // Two sequences are equal if their layers have equal operations, however they were built.

@@ -25,9 +25,9 @@ pub proof fn no_operation_could_be_earlier(sequence: Numbers, id: Id) {
   sequence.is_packed()
 }
 
-// Every edit claims that an id that has been issued finds what it did before, or nothing, and that
-// the sequence may issue just the ids that it could before. This shows that both cover every id
-// that's in use.
+// Every edit claims that an id that has been issued finds what it did before, but for a lane that's
+// renamed, or nothing, and that the sequence may issue just the ids that it could before. This
+// shows that both cover every id that's in use.
 pub proof fn ids_in_use_have_been_issued(sequence: Numbers, id: Id) {
   require sequence.has(id)
   claim sequence.has_issued(id) and sequence.may_issue(id)
@@ -272,4 +272,5 @@ pub fn edit_song(edit song: Sequence<Text, Track>, block: [Id]) {
   _ = song.replace(block, [Op { value: "groove", lanes: [:drums, :bass] }])
   fills = song.runs((_, op) => op.value == "fill")
   _ = song.rewrite(fills.map(run => Rewrite { block: run, ops: [] }))
+  song.rename_lane(:drums, :bass)
 }

@@ -112,6 +112,9 @@ internal fn Rows.remove(edit self, lane: Lane, start: Size, end: Size, gone: Set
 
 // Moves a lane's row and its links to a name that no lane has.
 internal fn Rows.rename(edit self, old_name: Lane, new_name: Lane) {
+  proved require not @row(old_name).is_empty() and @row(new_name).is_empty()
+  claim @has_renamed(old self, old_name, new_name)
+
   row = @rows.swap_remove(old_name) else panic("the lane is in use")
   unlink(edit @links, old_name, row.slots)
   relink(edit @links, new_name, row.slots, 0, row.slots.size)
@@ -236,6 +239,23 @@ internal spec fn Rows.has_same_lane(self, before: Rows<Lane>, lane: Lane) -> Boo
 
 internal spec fn Rows.only_changed(self, before: Rows<Lane>, lane: Lane) -> Bool {
   every other: Lane { other == lane or @has_same_lane(before, other) }
+}
+
+// Whether the new name has all that the old one had, the old one has nothing, and no other changed.
+internal spec fn Rows.has_renamed(
+  self,
+  before: Rows<Lane>,
+  old_name: Lane,
+  new_name: Lane,
+) -> Bool {
+  @row(new_name) == before.row(old_name)
+    and @row(old_name).is_empty()
+    and (every slot: Slot {
+      @link(slot, new_name) == before.link(slot, old_name) and @link(slot, old_name) is none
+    })
+    and every other: Lane {
+      other == old_name or other == new_name or @has_same_lane(before, other)
+    }
 }
 
 // Whether a lane has lost just the slots that are gone, so that only their followers are affected.

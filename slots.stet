@@ -106,6 +106,13 @@ internal spec fn Slots.id_in(self, slot: Slot) -> Id? {
   if @is_used(slot) { @id_at(slot) } else { none }
 }
 
+// Whether the same ids have been issued, and the same slots have them.
+internal spec fn Slots.has_same_ids(self, before: Slots<T>) -> Bool {
+  @generation == before.generation
+    and @next_serial == before.next_serial
+    and every slot: Slot { @id_in(slot) == before.id_in(slot) }
+}
+
 // Whether a slot has the same value as before, under the same id.
 internal spec fn Slots.keeps(self, before: Slots<T>, slot: Slot) -> Bool {
   identical(@get(slot), before.get(slot)) and @id_in(slot) == before.id_in(slot)

@@ -14,6 +14,10 @@ pub spec fn Sequence.uses(self, id: Id, lane: Lane) -> Bool {
   @get(id) is some(op) and op.lanes.has(lane)
 }
 
+pub spec fn Sequence.has_lane(self, lane: Lane) -> Bool {
+  any id: Id { @uses(id, lane) }
+}
+
 // Whether two operations share a lane, and the first is in the earlier layer.
 pub spec fn Sequence.precedes(self, a: Id, b: Id) -> Bool {
   @level(a) < @level(b) and any lane: Lane { @uses(a, lane) and @uses(b, lane) }
@@ -407,5 +411,35 @@ pub spec fn Sequence.has_rewritten(
 pub spec fn Sequence.block_precedes(self, first: [Id], second: [Id]) -> Bool {
   any a in first {
     any b in second { @precedes(a, b) }
+  }
+}
+
+// Whether an operation is as it was, but for the new name at each spot where the old one was.
+pub spec fn is_renamed<T: Owned, Lane: Equal + Owned>(
+  op: Op<T, Lane>,
+  before: Op<T, Lane>,
+  old_name: Lane,
+  new_name: Lane,
+) -> Bool {
+  identical(op.value, before.value)
+    and op.lanes.size == before.lanes.size
+    and every at, lane in before.lanes {
+      op.lanes[at] == if lane == old_name { new_name } else { lane }
+    }
+}
+
+// Whether each id finds what it did before, with nothing altered but this name.
+pub spec fn Sequence.has_renamed(
+  self,
+  before: Sequence<T, Lane>,
+  old_name: Lane,
+  new_name: Lane,
+) -> Bool {
+  every id: Id {
+    if before.get(id) is some(was) {
+      @get(id) is some(op) and is_renamed(op, was, old_name, new_name)
+    } else {
+      not @has(id)
+    }
   }
 }

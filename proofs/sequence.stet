@@ -12,6 +12,14 @@ proof fn Sequence.ids_follow_slots(self) {
   }
 }
 
+proof fn Sequence.lanes_follow_rows(self) {
+  claim every lane: Lane { @has_lane(lane) == not @grid.rows.row(lane).is_empty() }
+
+  prove every lane: Lane {
+    if @grid.rows.row(lane).first() is some(slot) { @uses(@ops.id_at(slot), lane) }
+  }
+}
+
 spec fn has_stored<T: Owned, Lane: Copy + Owned + Equal>(
   slots: Slots<Op<T, Lane>>,
   before: Slots<Op<T, Lane>>,
@@ -28,6 +36,25 @@ spec fn has_stored<T: Owned, Lane: Copy + Owned + Equal>(
         and not before.has_issued(slots.id_at(arrival.slot))
         and arrival.lanes == ops[i].lanes
     }
+}
+
+// Whether a lane has been renamed in just these slots, and every id is as it was.
+spec fn has_renamed_slots<T: Owned, Lane: Key + Copy + Owned>(
+  ops: Slots<Op<T, Lane>>,
+  before: Slots<Op<T, Lane>>,
+  slots: [Slot],
+  old_name: Lane,
+  new_name: Lane,
+) -> Bool {
+  ops.has_same_ids(before) and every slot: Slot {
+    if slots.has(slot) {
+      ops.get(slot) is some(op)
+        and before.get(slot) is some(was)
+        and is_renamed(op, was, old_name, new_name)
+    } else {
+      ops.keeps(before, slot)
+    }
+  }
 }
 
 internal proof fn Sequence.is_packed(self) {
