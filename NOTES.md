@@ -1,7 +1,7 @@
 # Notes
 
 ## Open questions about the spec
-- **What should a rename do if another lane already has the new name?** The ticket doesn't say. Joining the two lanes could put two operations on one lane in a layer, or else move them, which rules 1 and 11 forbid. So it's refused, and the refusal gives the new name. That holds even where the two lanes never meet in a layer, since the new name wouldn't find just what the old one did. To swap two names, go through a third.
+None.
 
 ## Rules that must always hold
 1. No layer uses a lane twice.
@@ -16,6 +16,8 @@
 10. The runs that are found can always be rewritten together, all or any of them, given replacements on their own lanes.
 11. After a rename, the ids that I hold find the same operations, in the same layers, with nothing altered but that lane's name.
 12. A rename that's refused changes nothing.
+13. A true claim of mine isn't blocked by the package's own, for any kind of lane that README.md says is checked.
+14. Equal sequences list equal layers, under any order that tells their lanes apart, and the listing has each operation once, in its own layer.
 
 ## Other rules
 - An operation has to use at least one lane. Its lanes are kept as they're given, and one that's named twice is occupied once.
@@ -34,3 +36,5 @@
 - A rewrite's refusal and a rename's each have their own type, so a program that matches on every case of `Refusal` needs no change.
 - Runs that start in the same layer may be listed in any order.
 - A rename whose old name nothing uses is refused for that reason, whatever the new name is.
+- A new name that's in use is refused even where the two lanes never meet in a layer.
+- An operation's first lane, which listings are sorted by, is the first that it names, and not the one that comes first in the order.
