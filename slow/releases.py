@@ -1,0 +1,170 @@
+#!/usr/bin/env python3
+"""Releases programs that import the package and have claims of their own, each from nothing.
+
+An importer proves the package's claims again for its own lanes, without proofs/found/, so only this
+shows what a user's release does. It takes too long for the gate.
+
+To run just the programs whose titles have some words, pass those, as in `slow/releases.py u8`.
+"""
+import subprocess
+import sys
+import tempfile
+import time
+from pathlib import Path
+from typing import NamedTuple
+
+PACKAGE = Path(__file__).resolve().parent.parent
+
+
+class Kind(NamedTuple):
+    """A type of lane, and two of its values."""
+    name: str
+    type: str
+    first: str
+    second: str
+
+
+class Use(NamedTuple):
+    """Functions with claims, the lines of main that call them, and what those lines print."""
+    name: str
+    functions: str
+    calls: str
+    prints: str
+
+
+def tracks(count):
+    cases = "drums bass keys voice horn flute harp bells".split()[:count]
+    return Kind(f"{count} tracks", " | ".join(cases), ":drums", ":bass")
+
+
+BOOL = Kind("Bool", "Bool", "false", "true")
+U8 = Kind("u8", "u8", "0", "1")
+U32 = Kind("u32", "u32", "0", "1")
+REGISTER = Kind("0 to 63", "Int where 0 <= it < 64", "0", "1")
+
+APPEND = Use("append", """
+fn add(edit song: Song) -> Id {
+  claim if succeeds { song.has(result) }
+
+  song.append("q", [first])
+}
+""", """
+  _ = add(edit song)
+  Console.print("{song.size()}")
+""", "2")
+
+REPLACE = Use("replace", """
+fn split(edit song: Song, id: Id) {
+  claim if succeeds { not song.has(id) }
+
+  _ = song.replace([id], [Op { value: "q", lanes: [first] }, Op { value: "r", lanes: [first] }])
+}
+""", """
+  split(edit song, p)
+  Console.print("{song.size()}")
+""", "2")
+
+COMPARE = Use("compare", """
+fn is_same(a: Song, b: Song) -> Bool {
+  claim result == a.has_same_layers(b)
+
+  a == b
+}
+""", """
+  Console.print("{is_same(song, copy song)}")
+""", "true")
+
+COMPARE_DEPTHS = Use("compare depths", """
+fn is_as_deep(a: Song, b: Song) -> Bool {
+  claim if result { a.depth() == b.depth() }
+
+  a == b
+}
+""", """
+  Console.print("{is_as_deep(song, copy song)}")
+""", "true")
+
+RENAME = Use("rename", """
+fn rename(edit song: Song, id: Id) {
+  claim song.layer_of(id) == (old song).layer_of(id)
+
+  song.rename_lane(first, second)
+}
+""", """
+  rename(edit song, p)
+  Console.print("{song.size()}")
+""", "1")
+
+REMOVE = Use("remove", """
+fn remove(edit song: Song, id: Id) {
+  claim not song.has(id)
+
+  song.remove(id)
+}
+""", """
+  remove(edit song, p)
+  Console.print("{song.size()}")
+""", "0")
+
+PROGRAMS = [
+    *[(tracks(3), use) for use in (APPEND, RENAME, REMOVE)],
+    *[(tracks(count), REPLACE) for count in (3, 4, 5)],
+    *[(tracks(count), COMPARE) for count in (2, 3, 4, 5, 8)],
+    (BOOL, COMPARE),
+    (tracks(2), COMPARE_DEPTHS),
+    (tracks(3), COMPARE_DEPTHS),
+    *[(kind, RENAME) for kind in (U8, U32, REGISTER)],
+    (U8, REMOVE),
+]
+
+
+def source(kind, use):
+    return f"""import local/lanepack {{ Id, Op, Rewrite, Sequence }}
+
+type Lane = {kind.type}
+type Song = Sequence<Text, Lane>
+
+const first: Lane = {kind.first}
+const second: Lane = {kind.second}
+{use.functions}
+fn main() {{
+  var song = Song.new()
+  p = song.append("p", [first])
+  _ = p{use.calls}}}
+"""
+
+
+def fault_in(kind, use):
+    """Returns what went wrong, or None."""
+    with tempfile.TemporaryDirectory() as name:
+        folder = Path(name)
+        (folder / "package.stet").write_text((PACKAGE / "package.stet").read_text())
+        (folder / "src").mkdir()
+        (folder / "src/main.stet").write_text(source(kind, use))
+        for command in (
+            ["stet", "add", PACKAGE, "local/lanepack"],
+            ["stet", "release", "--fresh"],
+            [folder / "out/main"],
+        ):
+            ran = subprocess.run(command, cwd=folder, capture_output=True, text=True)
+            if ran.returncode != 0:
+                return ran.stdout + ran.stderr
+
+        return None if ran.stdout.strip() == use.prints else f"It printed {ran.stdout!r}."
+
+
+def main():
+    faults = []
+    for kind, use in PROGRAMS:
+        title = f"{kind.name}: {use.name}"
+        if all(word in title for word in sys.argv[1:]):
+            start = time.monotonic()
+            faults.append(fault_in(kind, use))
+            print(f"{title} ({time.monotonic() - start:.0f} s): {faults[-1] or 'ok'}", flush=True)
+
+    failed = sum(fault is not None for fault in faults)
+    print(f"{failed} of {len(faults)} failed")
+    return 1 if failed or not faults else 0
+
+
+sys.exit(main())
