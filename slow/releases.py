@@ -42,6 +42,10 @@ U8 = Kind("u8", "u8", "0", "1")
 U32 = Kind("u32", "u32", "0", "1")
 REGISTER = Kind("0 to 63", "Int where 0 <= it < 64", "0", "1")
 
+# These are the kinds that README.md says are checked.
+VARIANTS = [tracks(count) for count in range(2, 9)]
+ORDERED = [BOOL, U8, U32, REGISTER, Kind("Int", "Int", "0", "1"), Kind("Text", "Text", '"a"', '"b"')]
+
 APPEND = Use("append", """
 fn add(edit song: Song) -> Id {
   claim if succeeds { song.has(result) }
@@ -106,7 +110,105 @@ fn remove(edit song: Song, id: Id) {
   Console.print("{song.size()}")
 """, "0")
 
+EVERY_CALL = Use("every call", "".join(
+    use.functions for use in (APPEND, REPLACE, COMPARE, RENAME, REMOVE)
+) + """
+fn rebuilt(ops: List<Op<Text, Lane>>) -> Song {
+  claim if succeeds { result.has_lanes_of(ops) }
+
+  Song.of(ops)
+}
+
+fn surround(edit song: Song, id: Id) -> Id {
+  claim if succeeds { song.has(result) }
+
+  _ = song.insert_before(id, "before", [first])
+  _ = song.insert_after(id, "after", [first])
+  _ = song.insert_all(0, [Op { value: "intro", lanes: [first] }])
+  song.insert(0, "count in", [first])
+}
+
+fn clear(edit song: Song, ids: [Id]) {
+  claim if succeeds { song.has_only_changed(old song, ids, []) }
+
+  song.remove_all(ids)
+}
+
+fn filter_out(edit song: Song, id: Id) {
+  claim not song.has(id)
+
+  song.retain((other, _) => other != id)
+}
+
+fn stretches(song: Song) -> List<List<Id>> {
+  claim song.are_runs(result)
+
+  song.runs((_, op) => op.value == "before")
+}
+
+fn apply(edit song: Song, rewrites: [Rewrite<Text, Lane>]) {
+  claim succeeds == (old song).can_rewrite(rewrites)
+
+  _ = song.rewrite(copy rewrites)
+}
+
+fn is_listed(song: Song, id: Id, layer: Int, lane: Lane) -> Bool {
+  claim if song.uses(id, lane) and song.level(id) == layer { result }
+
+  song.ids().has(id)
+    and song.layer(layer).has(id)
+    and song.lane(lane).has(id)
+    and song.lanes().has(lane)
+    and song.at(layer, lane) == id
+    and song.size() > 0
+    and song.depth() > layer
+}
+
+fn is_placed(song: Song, id: Id, lane: Lane) -> Bool {
+  claim if song.uses(id, lane) { result }
+
+  song.position(id, lane) is some(position)
+    and song.nth(lane, position) == id
+    and song.lane_size(lane) > position
+    and song.first(lane) is not none
+    and song.last(lane) is not none
+}
+
+fn follow(song: Song, id: Id, lane: Lane) {
+  claim succeeds == song.has(id)
+
+  _ = (song.next(id, lane), song.previous(id, lane))
+  _ = (song.dependencies(id), song.dependents(id), song.extract(id))
+}
+""", """
+  q = add(edit song)
+  follow(song, q, first)
+  Console.print("{is_listed(song, q, 1, first)} {is_placed(song, q, first)}")
+  filter_out(edit song, surround(edit song, p))
+  apply(edit song, stretches(song).map(run => Rewrite { block: run, ops: [] }))
+  split(edit song, p)
+  remove(edit song, q)
+  clear(edit song, song.lane(first)[1..])
+  rename(edit song, p)
+  Console.print("{is_same(song, rebuilt([Op { value: "intro", lanes: [second] }]))}")
+""", "true true\ntrue")
+
+# Only lanes that have `<` allow this call.
+SORTED_LAYERS = Use("sorted layers", """
+fn listed(song: Song) -> List<List<Op<Text, Lane>>> {
+  claim result.size == song.depth()
+
+  song.layers()
+}
+""", """
+  Console.print(listed(song)[0][0].value)
+""", "p")
+
 PROGRAMS = [
+    *[(kind, EVERY_CALL) for kind in VARIANTS + ORDERED],
+    *[(kind, SORTED_LAYERS) for kind in ORDERED],
+
+    # The prover's search also depends on what else a program calls, so these make one call each.
     *[(tracks(3), use) for use in (APPEND, RENAME, REMOVE)],
     *[(tracks(count), REPLACE) for count in (3, 4, 5)],
     *[(tracks(count), COMPARE) for count in (2, 3, 4, 5, 8)],
