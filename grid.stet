@@ -69,7 +69,8 @@ internal fn Grid.next(self, slot: Slot, lane: Lane) -> Slot? {
     @level(other) <= @level(slot) or (result is some(next) and @level(next) <= @level(other))
   }
 
-  proof @rows_rise()
+  proof @row_rises(lane)
+  proof @rows.link_names_neighbors(slot, lane)
   if @rows.link(slot, lane) is some(link) { return link.next }
   @rows.row(lane).get(@count_before(@layer(slot) + 1, lane))
 }
@@ -85,7 +86,8 @@ internal fn Grid.previous(self, slot: Slot, lane: Lane) -> Slot? {
       or (result is some(previous) and @level(previous) >= @level(other))
   }
 
-  proof @rows_rise()
+  proof @row_rises(lane)
+  proof @rows.link_names_neighbors(slot, lane)
   if @rows.link(slot, lane) is some(link) { return link.previous }
   @rows.row(lane).get(@count_before(@layer(slot), lane) - 1)
 }
@@ -106,6 +108,13 @@ internal fn Grid.append(edit self, slot: Slot, lanes: [Lane]) {
     }
 
     invariant every other: Slot { other == slot or @rows.keeps_predecessors(old @rows, other) }
+
+    proof has_one_more(lanes, done)
+    proof { (old self).row_lacks(lane, slot) }
+    prove @rows.uses(slot, lane) == lanes[..done].has(lane) by {
+      prove @rows.row(lane)
+        == (old @rows).row(lane) + if lanes[..done].has(lane) { [slot] } else { [] }
+    }
 
     end = @rows.row(lane).size
     if not @rows.uses(slot, lane) { @rows.insert(lane, end, [slot]) }
@@ -158,10 +167,26 @@ internal fn Grid.change(edit self, gone: Set<Slot>, cut: Cut, arrivals: [Arrival
 
   var disturbed = @followers_of(gone)
   @take_out(gone)
-  prove @is_cut(cut)
+  prove every lane: Lane { @is_cut_on(lane, cut) } by {
+    @cut_holds_without(old self, lane, gone, cut)
+  }
+
+  spec emptied = self
   disturbed.append(@put_in(cut, arrivals))
   @repack(disturbed)
   proof @rows_rise()
+  proof @order_follows_rows(emptied, cut, arrivals)
+  prove every slot: Slot {
+    if @has(slot) { emptied.level(slot) == (old self).level(slot) }
+  }
+
+  prove every a: Slot {
+    every b: Slot {
+      if (old self).precedes(a, b) and not gone.has(a) and not gone.has(b) {
+        emptied.precedes(a, b)
+      }
+    }
+  }
 }
 
 // Takes out every slot. A new grid would take time for each slot that has ever been used.
@@ -180,6 +205,9 @@ internal fn Grid.rename_lane(edit self, old_name: Lane, new_name: Lane) {
   claim @rows.has_renamed(old @rows, old_name, new_name)
 
   @rows.rename(old_name, new_name)
+  prove every slot: Slot { @is_settled(slot) } by {
+    @stays_settled(old self, old_name, new_name, slot)
+  }
 }
 
 // Adds slots to their rows and layers. Returns those that follow them, which haven't made room yet.
@@ -234,18 +262,21 @@ fn Grid.put_in_rows(edit self, cut: Cut, arrivals: [Arrival<Lane>]) -> List<Slot
     invariant identical(@layers, old @layers)
     invariant every other: Lane {
       if runs.has(other) and not _rest.has(other) {
-        @has_gained(old self, other, arrivals)
-          and @only_displaced(old self, other, arrivals, followers)
-          and (old self).is_in_order(@rows.row(other), cut, arrivals)
+        @has_made_room(old self, other, cut, arrivals, followers)
       } else {
         @rows.has_same_lane(old @rows, other)
       }
     }
 
+    spec (was, were_following) = (self, followers)
+    prove @rows.has_same_lane(old @rows, lane) and is_run(run, arrivals, lane)
     at = @count_ahead_of(cut, lane)
     proof { (old self).run_fits_in(lane, at, run, cut, arrivals) }
     if @rows.row(lane).get(at) is some(follower) { followers.push(follower) }
     @rows.insert(lane, at, run)
+    prove @has_gained(old self, lane, arrivals)
+    prove @only_displaced(old self, lane, arrivals, followers)
+    proof @other_lanes_stay(was, old self, lane, cut, arrivals, were_following, followers)
   }
 
   followers
@@ -278,8 +309,23 @@ fn runs_by_lane<Lane: Key + Copy + Owned>(arrivals: [Arrival<Lane>]) -> Map<Lane
             + if arrival.lanes[..named].has(other) { [arrival.slot] } else { [] }
       }
 
+      proof has_one_more(arrival.lanes, named)
+      prove not (before.get(lane) else []).has(arrival.slot)
+      spec was = runs
       edit run = runs.get_or_insert(lane, [])
+      prove (run.last() == arrival.slot) == arrival.lanes[..named].has(lane)
       if run.last() != arrival.slot { run.push(arrival.slot) }
+      prove (runs.get(lane) else []) == (before.get(lane) else []) + [arrival.slot]
+      prove every other: Lane {
+        other == lane or (runs.get(other) else []) == (was.get(other) else [])
+      }
+    }
+
+    prove every lane: Lane {
+      is_run(runs.get(lane) else [], arrivals[..done + 1], lane)
+        and is_in_arrival_order(runs.get(lane) else [], arrivals)
+    } by {
+      run_grows(before.get(lane) else [], runs.get(lane) else [], arrivals, done, lane)
     }
   }
 
@@ -330,11 +376,16 @@ fn Grid.take_out(edit self, gone: Set<Slot>) {
   }
 
   claim every lane: Lane { @rows.row(lane) == without((old @rows).row(lane), gone) }
+  claim every lane: Lane {
+    every slot: Slot {
+      @rows.uses(slot, lane) == ((old @rows).uses(slot, lane) and not gone.has(slot))
+    }
+  }
+
   claim every lane: Lane { @is_rising(lane) }
   claim every slot: Slot { @is_settled(slot) or (old self).follows_any(slot, gone) }
 
   proof @rows_rise()
-  proof @rows.links_are_mutual()
   @take_out_of_rows(gone)
   for slot in gone {
     invariant every other: Slot {
@@ -343,6 +394,10 @@ fn Grid.take_out(edit self, gone: Set<Slot>) {
     }
 
     @layers.set(slot, none)
+  }
+
+  prove every slot: Slot { @is_settled(slot) or (old self).follows_any(slot, gone) } by {
+    @loss_only_moves_followers(old self, gone, slot)
   }
 
   // Without this, the proof takes a long search.
@@ -360,22 +415,23 @@ fn Grid.take_out_of_rows(edit self, gone: Set<Slot>) {
   for lane, span in spans {
     invariant identical(@layers, old @layers)
     invariant every other: Lane {
-      if spans.has(other) and not _rest.has(other) {
-        @rows.has_lost(old @rows, other, gone)
-      } else {
-        @rows.has_same_lane(old @rows, other)
-      }
+      @rows.row(other)
+        == if spans.has(other) and not _rest.has(other) {
+          without((old @rows).row(other), gone)
+        } else {
+          (old @rows).row(other)
+        }
     }
 
+    prove @rows.row(lane) == (old @rows).row(lane)
     (start, end) = (@count_before(span.first, lane), @count_before(span.last + 1, lane))
     @rows.remove(lane, start, end, gone)
   }
 
-  // A lane without a span had nothing to lose.
-  prove every lane: Lane {
-    spans.has(lane) or @rows.row(lane) == without(@rows.row(lane), gone)
-  } by {
-    filter_all(@rows.row(lane), slot => not gone.has(slot))
+  prove every lane: Lane { @rows.has_lost(old @rows, lane, gone) } by {
+    // A lane without a span had nothing to lose.
+    filter_all((old @rows).row(lane), slot => not gone.has(slot))
+    @rows.links_follow_loss(old @rows, lane, gone)
   }
 }
 

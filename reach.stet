@@ -79,7 +79,7 @@ fn reach<Lane: Key + Copy + Owned>(
 
     spec (was_found, was_unvisited) = (found, unvisited)
     links = grid.rows.links_of(slot)
-    for _, link in links {
+    for _lane, link in links {
       invariant every other in was_found { found.has(other) }
       invariant every other in was_unvisited { unvisited.has(other) }
       invariant every other in unvisited { found.has(other) }
@@ -94,8 +94,12 @@ fn reach<Lane: Key + Copy + Owned>(
       }
 
       other = neighbor(link, direction) else continue
+      proof link_leads_to(grid, slot, _lane, link, direction)
       if grid.layer(other) < depth and found.add(other) { unvisited.push(other) }
     }
+
+    prove has_neighbors(grid, found, slot, direction, depth)
+    proof more_keeps_neighbors(grid, was_found, found, direction, depth)
   }
 
   found
@@ -136,7 +140,11 @@ internal fn cut_for<Lane: Key + Copy + Owned>(grid: Grid<Lane>, block: Set<Slot>
 
   held_back = reach(grid, block, :forward, last_layer)
   proof descendants_are_exact(grid, held_back, block, last_layer)
-  if find_intruder(grid, block, held_back) is some(slot) { fail Intruder { slot } }
+  if find_intruder(grid, block, held_back) is some(slot) {
+    proof steps_back_are_dependencies(grid, slot)
+    fail Intruder { slot }
+  }
+
   cut = Cut { layer: last_layer, held_back }
   proof closed_set_makes_a_cut(grid, cut)
   proof cut_surrounds_block(grid, cut, block)
@@ -162,7 +170,7 @@ fn find_intruder<Lane: Key + Copy + Owned>(
 
   for slot in block {
     links = grid.rows.links_of(slot)
-    for _, link in links {
+    for _lane, link in links {
       invariant every lane: Lane {
         if grid.rows.previous(slot, lane) is some(other) and not _rest.has(lane) {
           block.has(other) or not dependents.has(other)
@@ -170,8 +178,11 @@ fn find_intruder<Lane: Key + Copy + Owned>(
       }
 
       previous = link.previous else continue
+      proof link_leads_to(grid, slot, _lane, link, :backward)
       if dependents.has(previous) and not block.has(previous) { return previous }
     }
+
+    prove is_undisturbed(grid, slot, block, dependents)
   }
 
   none

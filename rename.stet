@@ -53,8 +53,20 @@ pub fn Sequence.rename_lane(edit self, old_name: Lane, new_name: Lane) fails Ren
   // Joining two lanes could have a layer use the same one twice.
   if @lane_size(new_name) > 0 { fail :name_taken(new_name) }
 
+  proof @grid.rows.row_is_linked(old_name)
+  prove every slot in @grid.rows.row(old_name) { @grid.has(slot) }
   rename_in_ops(edit @ops, @grid.rows.row(old_name), old_name, new_name)
   @grid.rename_lane(old_name, new_name)
+  prove every slot: Slot {
+    if @ops.get(slot) is some(op) {
+      every lane: Lane { @grid.rows.uses(slot, lane) == op.lanes.has(lane) }
+    }
+  } by {
+    if @ops.get(slot) is some(op) and (old @ops).get(slot) is some(was) {
+      prove is_renamed(op, was, old_name, new_name)
+      renamed_lanes(op, was, old_name, new_name)
+    }
+  }
 }
 
 fn rename_in_ops<T: Owned, Lane: Key + Copy + Owned>(

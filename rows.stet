@@ -100,14 +100,11 @@ internal fn Rows.remove(edit self, lane: Lane, start: Size, end: Size, gone: Set
 
   spec row = @row(lane)
   kept = @row(lane)[start..end].filter(slot => not gone.has(slot))
+  proof @row_is_linked(lane)
   proof without_part(row, start, end, gone)
   proof without_adds_no_repeats(row, gone)
   @splice(lane, start, end, kept)
-  prove every at, slot in row {
-    gone.has(slot) or (at > 0 and gone.has(row[at - 1])) or @previous(slot, lane) == row.get(at - 1)
-  } by {
-    without_keeps_neighbors(row, gone, at)
-  }
+  proof @links_follow_loss(old self, lane, gone)
 }
 
 // Moves a lane's row and its links to a name that no lane has.

@@ -87,6 +87,12 @@ fn Sequence.run_before(self, id: Id, lane: Lane, run_by_id: Map<Id, Size>) -> Si
   proof @is_packed()
   previous = @ops.id_at(try @grid.previous(@used_slot(id), lane))
   prove @uses(previous, lane) and @level(previous) < @level(id)
+  prove every other: Id {
+    if @uses(other, lane) {
+      @ops.find(other) is some(slot) and @grid.rows.row(lane).has(slot)
+    }
+  }
+
   prove if @uses(id, lane) { @is_just_before(previous, id, lane) }
   run_by_id.get(previous)
 }

@@ -4,20 +4,110 @@ internal proof fn Grid.rows_rise(self) {
   require @is_packed()
   claim every lane: Lane { @is_rising(lane) }
 
-  prove every lane: Lane { @is_rising(lane) } by {
-    row = @rows.row(lane)
-    prove every j in 0..row.size { @has(row[j]) }
-    prove every j in 1..row.size { @level(row[j - 1]) < @level(row[j]) }
-    prove every j in 0..row.size {
-      every i in 0..j { @level(row[i]) < @level(row[j]) }
-    }
+  prove every lane: Lane { @is_rising(lane) } by { @row_rises(lane) }
+}
+
+proof fn Grid.row_rises(self, lane: Lane) {
+  require @is_packed()
+  claim @is_rising(lane)
+
+  row = @rows.row(lane)
+  @rows.row_is_linked(lane)
+  prove every j in 0..row.size { @has(row[j]) } by {
+    prove @rows.uses(row[j], lane) and @is_settled(row[j])
   }
+
+  prove every j in 1..row.size { @level(row[j - 1]) < @level(row[j]) } by {
+    prove @is_earliest(row[j], @level(row[j]))
+  }
+
+  prove every j in 0..row.size {
+    every i in 0..j { @level(row[i]) < @level(row[j]) }
+  }
+}
+
+proof fn Grid.row_lacks(self, lane: Lane, slot: Slot) {
+  require @is_settled(slot) and not @has(slot)
+  claim not @rows.uses(slot, lane) and not @rows.row(lane).has(slot)
+
+  @rows.row_is_linked(lane)
+  prove not @rows.uses(slot, lane)
+}
+
+internal proof fn Grid.neighbors_precede(self) {
+  require @is_packed()
+  claim every slot: Slot {
+    every lane: Lane {
+      (if @rows.previous(slot, lane) is some(other) { @has(other) and @precedes(other, slot) })
+        and if @rows.next(slot, lane) is some(other) { @has(slot) and @precedes(slot, other) }
+    }
+  } by {
+    @row_rises(lane)
+    @rows.link_names_neighbors(slot, lane)
+    @rows.row_is_linked(lane)
+  }
+}
+
+// After a rename, a slot has the same links, though one may be under another name.
+proof fn Grid.stays_settled(self, before: Grid<Lane>, old_name: Lane, new_name: Lane, slot: Slot) {
+  require before.is_settled(slot) and before.rows.row(new_name).is_empty()
+  require identical(@layers, before.layers) and @rows.has_renamed(before.rows, old_name, new_name)
+  claim @is_settled(slot)
+
+  before.rows.link_names_neighbors(slot, new_name)
+  prove before.rows.link(slot, new_name) is none
+  prove every lane: Lane {
+    lane == old_name or lane == new_name or @rows.link(slot, lane) == before.rows.link(slot, lane)
+  }
+
+  prove @rows.link(slot, new_name) == before.rows.link(slot, old_name)
+  prove @rows.link(slot, old_name) is none
+  if not before.has(slot) { prove not before.rows.uses(slot, old_name) }
 }
 
 proof fn Grid.rises_without(self, before: Grid<Lane>, lane: Lane, gone: Set<Slot>) {
   require before.is_rising(lane) and @rows.row(lane) == without(before.rows.row(lane), gone)
   require every slot: Slot { gone.has(slot) or @level(slot) == before.level(slot) }
   claim @is_rising(lane)
+}
+
+proof fn Grid.loss_only_moves_followers(self, before: Grid<Lane>, gone: Set<Slot>, slot: Slot) {
+  require before.is_settled(slot) and every lane: Lane { @rows.has_lost(before.rows, lane, gone) }
+  require every other: Slot {
+    @level(other) == if gone.has(other) { -1 } else { before.level(other) }
+  }
+
+  claim @is_settled(slot) or before.follows_any(slot, gone)
+
+  prove every lane: Lane {
+    @rows.uses(slot, lane) == (before.rows.uses(slot, lane) and not gone.has(slot))
+  }
+
+  if not gone.has(slot) and not before.follows_any(slot, gone) {
+    before.rows.links_are_mutual()
+    prove every lane: Lane {
+      if before.rows.previous(slot, lane) is some(other) { not gone.has(other) }
+    } by {
+      if before.rows.previous(slot, lane) is some(other) { prove before.rows.follows(slot, other) }
+    }
+
+    prove every lane: Lane {
+      @rows.previous(slot, lane) == before.rows.previous(slot, lane)
+    }
+  }
+}
+
+proof fn Grid.cut_holds_without(self, before: Grid<Lane>, lane: Lane, gone: Set<Slot>, cut: Cut) {
+  require before.is_cut_on(lane, cut) and @rows.row(lane) == without(before.rows.row(lane), gone)
+  require every slot: Slot { gone.has(slot) or @level(slot) == before.level(slot) }
+  claim @is_cut_on(lane, cut)
+
+  row = without(before.rows.row(lane), gone)
+  prove every j in 0..row.size {
+    every i in 0..j {
+      if before.is_ahead_of(row[j], cut) { before.is_ahead_of(row[i], cut) }
+    }
+  }
 }
 
 spec fn is_queued(pending: Heap<Turn>, slot: Slot) -> Bool {
@@ -69,9 +159,156 @@ spec fn is_in_arrival_order<Lane>(run: [Slot], arrivals: [Arrival<Lane>]) -> Boo
   }
 }
 
+proof fn has_one_more<Lane: Equal>(lanes: [Lane], done: Int) {
+  require 0 <= done < lanes.size
+  claim every lane: Lane {
+    lanes[..done + 1].has(lane) == (lane == lanes[done] or lanes[..done].has(lane))
+  }
+}
+
+proof fn run_grows<Lane: Equal>(
+  before: [Slot],
+  run: [Slot],
+  arrivals: [Arrival<Lane>],
+  done: Int,
+  lane: Lane,
+) {
+  require 0 <= done < arrivals.size and are_distinct(arrivals)
+  require is_run(before, arrivals[..done], lane) and is_in_arrival_order(before, arrivals)
+  require run == before + if arrivals[done].lanes.has(lane) { [arrivals[done].slot] } else { [] }
+  claim is_run(run, arrivals[..done + 1], lane) and is_in_arrival_order(run, arrivals)
+
+  prove every slot: Slot {
+    arrives_on(arrivals[..done + 1], slot, lane)
+      == (before.has(slot) or (slot == arrivals[done].slot and arrivals[done].lanes.has(lane)))
+  }
+
+  prove every slot in before {
+    slot != arrivals[done].slot and arrives_sooner(slot, arrivals[done].slot, arrivals)
+  }
+}
+
 spec fn Grid.is_in_order(self, row: [Slot], cut: Cut, arrivals: [Arrival<Lane>]) -> Bool {
   every j in 0..row.size {
     every i in 0..j { @may_precede(row[i], row[j], cut, arrivals) }
+  }
+}
+
+// Whether both slots use this lane, and the first is in the earlier layer.
+internal spec fn Grid.precedes_on(self, lane: Lane, a: Slot, b: Slot) -> Bool {
+  @level(a) < @level(b) and @rows.uses(a, lane) and @rows.uses(b, lane)
+}
+
+// Once the rows rise again, the order of the layers is the order that the rows were given.
+proof fn Grid.order_follows_rows(self, before: Grid<Lane>, cut: Cut, arrivals: [Arrival<Lane>]) {
+  require every lane: Lane { @is_rising(lane) and before.is_rising(lane) }
+  require every lane: Lane { @has_gained(before, lane, arrivals) }
+  require every lane: Lane { before.is_in_order(@rows.row(lane), cut, arrivals) }
+  claim every a: Slot {
+    every b: Slot {
+      if before.precedes(a, b) { @precedes(a, b) }
+    }
+  }
+
+  claim every a: Slot {
+    every b: Slot {
+      if @precedes(a, b) {
+        @has(a) and @has(b) and before.may_precede(a, b, cut, arrivals)
+      }
+    }
+  }
+
+  prove every lane: Lane {
+    every a: Slot {
+      every b: Slot {
+        if @precedes_on(lane, a, b) {
+          @has(a) and @has(b) and before.may_precede(a, b, cut, arrivals)
+        }
+      }
+    }
+  } by {
+    @row_is_by_level(lane, a, b)
+    prove before.is_in_order(@rows.row(lane), cut, arrivals)
+  }
+
+  prove every lane: Lane {
+    every a: Slot {
+      every b: Slot {
+        if before.precedes_on(lane, a, b) { @precedes(a, b) }
+      }
+    }
+  } by {
+    @keeps_order_on(before, lane, cut, arrivals, a, b)
+  }
+}
+
+proof fn Grid.keeps_order_on(
+  self,
+  before: Grid<Lane>,
+  lane: Lane,
+  cut: Cut,
+  arrivals: [Arrival<Lane>],
+  a: Slot,
+  b: Slot,
+) {
+  require @is_rising(lane) and before.is_rising(lane) and @has_gained(before, lane, arrivals)
+  require before.is_in_order(@rows.row(lane), cut, arrivals)
+  require before.precedes_on(lane, a, b)
+  claim @precedes(a, b)
+
+  before.row_is_by_level(lane, a, b)
+  prove @rows.uses(a, lane) and @rows.uses(b, lane)
+  prove @rows.row(lane).find(a) is some(i) and @rows.row(lane).find(b) is some(j) and i < j
+}
+
+internal proof fn Grid.row_is_by_level(self, lane: Lane, a: Slot, b: Slot) {
+  spec row = @rows.row(lane)
+
+  require @is_rising(lane)
+
+  claim if @precedes_on(lane, a, b) {
+    @has(a) and row.find(a) is some(i) and row.find(b) is some(j) and i < j
+  }
+}
+
+// Whether a lane has taken in its arrivals, in their places.
+spec fn Grid.has_made_room(
+  self,
+  before: Grid<Lane>,
+  lane: Lane,
+  cut: Cut,
+  arrivals: [Arrival<Lane>],
+  followers: [Slot],
+) -> Bool {
+  @has_gained(before, lane, arrivals)
+    and @only_displaced(before, lane, arrivals, followers)
+    and before.is_in_order(@rows.row(lane), cut, arrivals)
+}
+
+proof fn Grid.other_lanes_stay(
+  self,
+  was: Grid<Lane>,
+  before: Grid<Lane>,
+  lane: Lane,
+  cut: Cut,
+  arrivals: [Arrival<Lane>],
+  were_following: [Slot],
+  followers: [Slot],
+) {
+  require @rows.only_changed(was.rows, lane)
+    and every slot in were_following { followers.has(slot) }
+  claim every other: Lane {
+    if other != lane and was.has_made_room(before, other, cut, arrivals, were_following) {
+      @has_made_room(before, other, cut, arrivals, followers)
+    }
+  } by {
+    prove @rows.has_same_lane(was.rows, other)
+  }
+
+  claim every other: Lane {
+    if other != lane and was.rows.has_same_lane(before.rows, other) {
+      @rows.has_same_lane(before.rows, other)
+    }
   }
 }
 

@@ -220,7 +220,13 @@ proof fn Sequence.lane_follows_list(self, ids: [Id], ops: [Op<T, Lane>], lane: L
   }
 
   slots = users.map(id => @ops.find(id) else 0)
+  prove every i, slot in slots {
+    @ops.find(users[i]) == slot and @grid.level(slot) == @level(users[i])
+  }
+
   prove every slot in slots { row.has(slot) }
+  @grid.rows.row_is_linked(lane)
+  prove every slot in row { @ops.is_used(slot) and @uses(@ops.id_at(slot), lane) }
   prove every slot in row { users.has(@ops.id_at(slot)) and slots.has(slot) }
   same_members_sorted(row, slots, (a, b) => @grid.level(a) < @grid.level(b))
 }

@@ -44,6 +44,102 @@ spec fn has_neighbors<Lane: Key + Copy + Owned>(
   }
 }
 
+proof fn link_leads_to<Lane: Key + Copy + Owned>(
+  grid: Grid<Lane>,
+  slot: Slot,
+  lane: Lane,
+  link: Link,
+  direction: Direction,
+) {
+  require grid.rows.link(slot, lane) == link
+  claim step(grid, slot, lane, direction) == neighbor(link, direction)
+  claim if neighbor(link, direction) is some(other) { leads_to(grid, slot, other, direction) }
+}
+
+proof fn more_keeps_neighbors<Lane: Key + Copy + Owned>(
+  grid: Grid<Lane>,
+  before: Set<Slot>,
+  found: Set<Slot>,
+  direction: Direction,
+  depth: Int,
+) {
+  require every slot in before { found.has(slot) }
+  claim every slot: Slot {
+    if has_neighbors(grid, before, slot, direction, depth) {
+      has_neighbors(grid, found, slot, direction, depth)
+    }
+  }
+
+  claim every slot: Slot {
+    if is_led_to(grid, before, slot, direction) { is_led_to(grid, found, slot, direction) }
+  }
+}
+
+proof fn steps_back_are_dependencies<Lane: Key + Copy + Owned>(grid: Grid<Lane>, earlier: Slot) {
+  require grid.is_packed()
+  claim every slot: Slot {
+    if leads_to(grid, slot, earlier, :backward) {
+      grid.has(earlier) and grid.depends_on(slot, earlier)
+    }
+  } by {
+    grid.neighbors_precede()
+    prove grid.precedes(earlier, slot)
+  }
+}
+
+// What's found on a lane is followed by more that's found, as far as the search went.
+proof fn spreads_forward<Lane: Key + Copy + Owned>(
+  grid: Grid<Lane>,
+  found: Set<Slot>,
+  depth: Int,
+  lane: Lane,
+) {
+  spec row = grid.rows.row(lane)
+
+  require grid.is_rising(lane)
+  require every slot in found { has_neighbors(grid, found, slot, :forward, depth) }
+
+  claim every j in 0..row.size {
+    every i in 0..j {
+      if found.has(row[i]) and grid.level(row[j]) < depth { found.has(row[j]) }
+    }
+  }
+
+  grid.rows.row_is_linked(lane)
+  prove every j in 1..row.size {
+    if found.has(row[j - 1]) and grid.level(row[j]) < depth { found.has(row[j]) }
+  } by {
+    prove has_neighbors(grid, found, row[j - 1], :forward, depth)
+    prove step(grid, row[j - 1], lane, :forward) == row[j]
+  }
+}
+
+proof fn spreads_backward<Lane: Key + Copy + Owned>(
+  grid: Grid<Lane>,
+  found: Set<Slot>,
+  lane: Lane,
+) {
+  spec row = grid.rows.row(lane)
+
+  require every slot in found {
+    has_neighbors(grid, found, slot, :backward, grid.layers.depth())
+  }
+
+  claim every j in 0..row.size {
+    every i in 0..j {
+      if found.has(row[j]) { found.has(row[i]) }
+    }
+  }
+
+  grid.rows.row_is_linked(lane)
+  prove every j in 1..row.size {
+    if found.has(row[j]) { found.has(row[j - 1]) }
+  } by {
+    prove has_neighbors(grid, found, row[j], :backward, grid.layers.depth())
+    prove step(grid, row[j], lane, :backward) == row[j - 1]
+  }
+}
+
 proof fn closed_set_makes_a_cut<Lane: Key + Copy + Owned>(grid: Grid<Lane>, cut: Cut) {
   require grid.is_packed()
   require every slot in cut.held_back {
@@ -54,11 +150,7 @@ proof fn closed_set_makes_a_cut<Lane: Key + Copy + Owned>(grid: Grid<Lane>, cut:
 
   grid.rows_rise()
   prove every lane: Lane { grid.is_cut_on(lane, cut) } by {
-    row = grid.rows.row(lane)
-    prove every j in 1..row.size { grid.rows.next(row[j - 1], lane) == row[j] }
-    prove every j in 1..row.size {
-      if grid.is_ahead_of(row[j], cut) { grid.is_ahead_of(row[j - 1], cut) }
-    }
+    spreads_forward(grid, cut.held_back, cut.layer, lane)
   }
 }
 
@@ -109,7 +201,7 @@ proof fn cut_surrounds_block<Lane: Key + Copy + Owned>(
     }
   } by {
     row = grid.rows.row(lane)
-    prove every j in 1..row.size { grid.rows.previous(row[j], lane) == row[j - 1] }
+    grid.rows.row_is_linked(lane)
     prove every j in 1..row.size {
       if block.has(row[j]) { block.has(row[j - 1]) or grid.is_ahead_of(row[j - 1], cut) }
     }
@@ -140,20 +232,16 @@ proof fn ancestors_are_exact<Lane: Key + Copy + Owned>(
   claim every a: Slot { (a != start and found.has(a)) == grid.depends_on(start, a) }
 
   grid.rows_rise()
-  grid.rows.links_are_mutual()
-  prove every lane: Lane {
-    row = grid.rows.row(lane)
-    every j in 0..row.size {
-      every i in 0..j {
-        if found.has(row[j]) { found.has(row[i]) }
+  grid.neighbors_precede()
+  prove every b in found {
+    every a: Slot {
+      every lane: Lane {
+        if grid.precedes_on(lane, a, b) { found.has(a) }
       }
     }
   } by {
-    row = grid.rows.row(lane)
-    prove every j in 1..row.size { grid.rows.previous(row[j], lane) == row[j - 1] }
-    prove every j in 1..row.size {
-      if found.has(row[j]) { found.has(row[j - 1]) }
-    }
+    spreads_backward(grid, found, lane)
+    grid.row_is_by_level(lane, a, b)
   }
 
   prove every a in found {
@@ -236,7 +324,7 @@ proof fn descendants_are_exact<Lane: Key + Copy + Owned>(
   }
 
   grid.rows_rise()
-  grid.rows.links_are_mutual()
+  grid.neighbors_precede()
   prove every b in found {
     start.has(b) or any a in found { grid.precedes(a, b) }
   }
@@ -245,19 +333,15 @@ proof fn descendants_are_exact<Lane: Key + Copy + Owned>(
     comes_from_start(grid, found, start, slot)
   }
 
-  prove every lane: Lane {
-    row = grid.rows.row(lane)
-    every j in 0..row.size {
-      every i in 0..j {
-        if found.has(row[i]) and grid.level(row[j]) < depth { found.has(row[j]) }
+  prove every a in found {
+    every b: Slot {
+      every lane: Lane {
+        if grid.precedes_on(lane, a, b) and grid.level(b) < depth { found.has(b) }
       }
     }
   } by {
-    row = grid.rows.row(lane)
-    prove every j in 1..row.size { grid.rows.next(row[j - 1], lane) == row[j] }
-    prove every j in 1..row.size {
-      if found.has(row[j - 1]) and grid.level(row[j]) < depth { found.has(row[j]) }
-    }
+    spreads_forward(grid, found, depth, lane)
+    grid.row_is_by_level(lane, a, b)
   }
 
   prove every first in start {

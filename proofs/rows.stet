@@ -14,6 +14,56 @@ internal proof fn Rows.links_are_mutual(self) {
   }
 }
 
+// On one lane, the links name the neighbors in the row.
+internal proof fn Rows.row_is_linked(self, lane: Lane) {
+  spec row = @row(lane)
+
+  claim has_no_repeats(row) and every slot in row { @uses(slot, lane) }
+  claim every j in 1..row.size {
+    @previous(row[j], lane) == row[j - 1] and @next(row[j - 1], lane) == row[j]
+  }
+
+  prove is_linked(row, @links, lane)
+}
+
+internal proof fn Rows.link_names_neighbors(self, slot: Slot, lane: Lane) {
+  spec row = @row(lane)
+
+  claim if @link(slot, lane) is some(link) {
+    row.find(slot) is some(at) and link.previous == row.get(at - 1) and link.next == row.get(at + 1)
+  }
+
+  prove is_linked(row, @links, lane)
+}
+
+// Whatever made a row lose some slots, its links have kept up.
+internal proof fn Rows.links_follow_loss(self, before: Rows<Lane>, lane: Lane, gone: Set<Slot>) {
+  require @row(lane) == without(before.row(lane), gone)
+  claim @has_lost(before, lane, gone)
+
+  prove every slot: Slot {
+    @uses(slot, lane) == (before.uses(slot, lane) and not gone.has(slot))
+  }
+
+  prove every slot: Slot {
+    gone.has(slot)
+      or (before.previous(slot, lane) is some(previous) and gone.has(previous))
+      or @previous(slot, lane) == before.previous(slot, lane)
+  } by {
+    before.link_names_neighbors(slot, lane)
+    if before.row(lane).find(slot) is some(at) {
+      without_keeps_neighbors(before.row(lane), gone, at)
+      @link_is_at(lane, without(before.row(lane)[..at], gone).size)
+    }
+  }
+}
+
+proof fn Rows.link_is_at(self, lane: Lane, at: Int) {
+  claim if @row(lane).get(at) is some(slot) { @previous(slot, lane) == @row(lane).get(at - 1) }
+
+  prove is_linked(@row(lane), @links, lane)
+}
+
 proof fn without_part(row: [Slot], start: Int, end: Int, gone: Set<Slot>) {
   require 0 <= start <= end <= row.size
   require every at, slot in row {

@@ -57,6 +57,20 @@ spec fn has_renamed_slots<T: Owned, Lane: Key + Copy + Owned>(
   }
 }
 
+proof fn renamed_lanes<T: Owned, Lane: Key + Copy + Owned>(
+  op: Op<T, Lane>,
+  was: Op<T, Lane>,
+  old_name: Lane,
+  new_name: Lane,
+) {
+  require is_renamed(op, was, old_name, new_name)
+  claim every lane: Lane {
+    op.lanes.has(lane)
+      == ((lane != old_name and was.lanes.has(lane))
+        or (lane == new_name and was.lanes.has(old_name)))
+  }
+}
+
 internal proof fn Sequence.is_packed(self) {
   claim every a: Id {
     every b: Id {
@@ -166,15 +180,47 @@ proof fn Sequence.block_follows_slots(self, block: [Id], slots: Set<Slot>) {
 
   claim every id: Id {
     @interrupts(id, block) == (@ops.find(id) is some(slot) and @grid.interrupts(slot, slots))
+  } by {
+    @block_looks_the_same_from(id, block, slots)
   }
 
   claim every id: Id {
     if @ops.find(id) is some(slot) {
       @stays_ahead_of(id, block) == @grid.stays_ahead_of(slot, slots)
     }
+  } by {
+    @block_looks_the_same_from(id, block, slots)
+  }
+}
+
+proof fn Sequence.block_looks_the_same_from(self, id: Id, block: [Id], slots: Set<Slot>) {
+  require every member in block { @has(member) }
+  require every slot: Slot {
+    slots.has(slot) == any member in block { @ops.find(member) == slot }
+  }
+
+  claim @interrupts(id, block) == (@ops.find(id) is some(slot) and @grid.interrupts(slot, slots))
+  claim if @ops.find(id) is some(slot) {
+    @stays_ahead_of(id, block) == @grid.stays_ahead_of(slot, slots)
+  }
+
+  prove every member in block {
+    @ops.find(member) is some(own) and slots.has(own) and @level(member) == @grid.level(own)
+  }
+
+  prove every own in slots {
+    @ops.is_used(own) and block.has(@ops.id_at(own)) and @ops.find(@ops.id_at(own)) == own
   }
 
   @chains_follow_slots()
+  if @ops.find(id) is some(slot) {
+    prove block.has(id) == slots.has(slot)
+    prove (any member in block { @depends_on(id, member) }) == @grid.depends_on_any(slot, slots)
+    prove (any member in block { @depends_on(member, id) })
+      == any own in slots { @grid.depends_on(own, slot) }
+    prove (any member in block { @level(id) < @level(member) })
+      == any own in slots { @grid.level(slot) < @grid.level(own) }
+  }
 }
 
 proof fn Sequence.dependencies_are_earlier(self, id: Id) {
