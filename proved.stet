@@ -2,7 +2,7 @@
 // proofs, and users can't import it.
 part proofs/proved
 
-import ./lanepack { Id, Op, Rewrite, Sequence, is_in_any, on_lane }
+import ./lanepack { Id, Op, Rewrite, Sequence, is_in_any, is_ranked, on_lane }
 
 type Numbers = Sequence<Int, Int>
 
@@ -51,6 +51,36 @@ pub fn equality_agrees_with_layers(a: Numbers, b: Numbers) -> Bool {
   (left, right) = (a.layers(), b.layers())
   proof listings_agree(a, left, b, right)
   (a == b) == (left == right)
+}
+
+// The same goes for `layers_by`, under any order that tells their lanes apart. With the right
+// table of ranks, this closure does whatever any without effects could do.
+pub fn equality_agrees_with_layers_by(a: Numbers, b: Numbers, ranks: Map<Int, Int>) -> Bool {
+  proved require tells_lanes_apart(ranks, a)
+  claim result
+
+  (left, right) = (ranked_layers(a, ranks), ranked_layers(b, ranks))
+  proof ranked_listings_agree(a, left, b, right, ranks)
+  (a == b) == (left == right)
+}
+
+fn ranked_layers(sequence: Numbers, ranks: Map<Int, Int>) -> Listing {
+  claim is_listing(sequence, result)
+    and every ops in result { is_ranked(ops, lane => rank_in(ranks, lane)) }
+
+  sequence.layers_by(lane => rank_in(ranks, lane))
+}
+
+fn rank_in(ranks: Map<Int, Int>, lane: Int) -> Int { ranks.get(lane) else 0 }
+
+spec fn tells_lanes_apart(ranks: Map<Int, Int>, sequence: Numbers) -> Bool {
+  every a: Int {
+    every b: Int {
+      if a != b and sequence.has_lane(a) and sequence.has_lane(b) {
+        rank_in(ranks, a) != rank_in(ranks, b)
+      }
+    }
+  }
 }
 
 // A list's operations can be put in any order that leaves each lane's order alone.
@@ -299,6 +329,7 @@ fn call_everything<Lane: Key + Copy + Owned>(lane: Lane) -> ignorable Sequence<T
   _ = (song.size(), song.lanes(), song.lane(lane), song.at(0, lane), song.position(id, lane))
   _ = (song.first(lane), song.last(lane), song.next(id, lane), song.previous(id, lane))
   _ = (song.dependents(id), song.extract(id) == song)
+  _ = song.layers_by(other => other != lane)
   song.rename_lane(lane, lane)
   runs = song.runs((_, op) => op.value == "p")
   _ = song.rewrite(runs.map(run => Rewrite { block: run, ops }))

@@ -200,12 +200,8 @@ pub spec fn Sequence.has_twin_in<T: Owned + Equal, Lane: Key + Copy + Owned>(
   }
 }
 
-// Whether these are just the operations of a layer, each once, in the order of their first lanes.
-pub spec fn Sequence.is_sorted_layer<T: Owned, Lane: Key + Copy + Owned + Ordered>(
-  self,
-  layer: Int,
-  ops: [Op<T, Lane>],
-) -> Bool {
+// Whether these are just the operations of a layer, each once. No two of those share a first lane.
+pub spec fn Sequence.is_layer(self, layer: Int, ops: [Op<T, Lane>]) -> Bool {
   (every op in ops {
     not op.lanes.is_empty() and any id: Id { @holds(id, op) and @level(id) == layer }
   })
@@ -215,8 +211,29 @@ pub spec fn Sequence.is_sorted_layer<T: Owned, Lane: Key + Copy + Owned + Ordere
       }
     })
     and every j in 0..ops.size {
-      every i in 0..j { ops[i].lanes[0] < ops[j].lanes[0] }
+      every i in 0..j { ops[i].lanes[0] != ops[j].lanes[0] }
     }
+}
+
+// Whether these are just the operations of a layer, each once, in the order of their first lanes.
+pub spec fn Sequence.is_sorted_layer<T: Owned, Lane: Key + Copy + Owned + Ordered>(
+  self,
+  layer: Int,
+  ops: [Op<T, Lane>],
+) -> Bool {
+  @is_layer(layer, ops) and every j in 0..ops.size {
+    every i in 0..j { ops[i].lanes[0] < ops[j].lanes[0] }
+  }
+}
+
+// Whether no operation comes after one whose first lane has a higher rank.
+pub spec fn is_ranked<T: Owned, Lane: Owned, Rank: Ordered>(
+  ops: [Op<T, Lane>],
+  rank: fn(Lane) -> Rank,
+) -> Bool {
+  (every op in ops { not op.lanes.is_empty() }) and every j in 0..ops.size {
+    every i in 0..j { not (rank(ops[j].lanes[0]) < rank(ops[i].lanes[0])) }
+  }
 }
 
 // Whether a new operation follows what was in earlier layers than this one, and precedes the rest.

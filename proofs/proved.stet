@@ -3,12 +3,12 @@ part of proved
 type Listing = List<List<Op<Int, Int>>>
 
 spec fn is_listing(sequence: Numbers, layers: Listing) -> Bool {
-  layers.size == sequence.depth()
-    and every layer, ops in layers { sequence.is_sorted_layer(layer, ops) }
+  layers.size == sequence.depth() and every layer, ops in layers { sequence.is_layer(layer, ops) }
 }
 
 proof fn listings_agree(a: Numbers, left: Listing, b: Numbers, right: Listing) {
-  require is_listing(a, left) and is_listing(b, right)
+  require is_listing(a, left) and every layer, ops in left { a.is_sorted_layer(layer, ops) }
+  require is_listing(b, right) and every layer, ops in right { b.is_sorted_layer(layer, ops) }
   claim a.has_same_layers(b) == (left == right)
 
   if a.has_same_layers(b) {
@@ -32,6 +32,41 @@ proof fn listings_agree(a: Numbers, left: Listing, b: Numbers, right: Listing) {
   }
 }
 
+proof fn ranked_listings_agree(
+  a: Numbers,
+  left: Listing,
+  b: Numbers,
+  right: Listing,
+  ranks: Map<Int, Int>,
+) {
+  require tells_lanes_apart(ranks, a)
+  require is_listing(a, left) and every ops in left { is_ranked(ops, lane => rank_in(ranks, lane)) }
+  require is_listing(b, right)
+    and every ops in right { is_ranked(ops, lane => rank_in(ranks, lane)) }
+  claim a.has_same_layers(b) == (left == right)
+
+  if a.has_same_layers(b) {
+    is_no_deeper(a, b)
+    is_no_deeper(b, a)  // This is the same argument from the other side.
+    prove every layer in 0..left.size { left[layer] == right[layer] } by {
+      is_listed_too(a, left[layer], b, right[layer], layer)
+      is_listed_too(b, right[layer], a, left[layer], layer)
+      prove every op in left[layer] { a.has_lane(op.lanes[0]) }
+      prove every op in right[layer] { a.has_lane(op.lanes[0]) }
+      same_members_sorted(
+        left[layer],
+        right[layer],
+        (x, y) => rank_in(ranks, x.lanes.first() else 0) < rank_in(ranks, y.lanes.first() else 0),
+      )
+    }
+  }
+
+  if left == right {
+    listing_finds_twins(a, b, left)
+    listing_finds_twins(b, a, left)  // This is the same argument from the other side.
+  }
+}
+
 proof fn is_no_deeper(a: Numbers, b: Numbers) {
   require a.is_within(b)
   claim a.depth() <= b.depth()
@@ -44,7 +79,7 @@ proof fn is_listed_too(
   right: [Op<Int, Int>],
   layer: Int,
 ) {
-  require a.is_within(b) and a.is_sorted_layer(layer, left) and b.is_sorted_layer(layer, right)
+  require a.is_within(b) and a.is_layer(layer, left) and b.is_layer(layer, right)
   claim every op in left { right.has(op) }
 }
 
@@ -56,6 +91,6 @@ proof fn listing_finds_twins(a: Numbers, b: Numbers, layers: Listing) {
     if a.has(id) { a.has_twin_in(id, b) }
   } by {
     layer = a.level(id)
-    prove a.is_sorted_layer(layer, layers[layer]) and b.is_sorted_layer(layer, layers[layer])
+    prove a.is_layer(layer, layers[layer]) and b.is_layer(layer, layers[layer])
   }
 }

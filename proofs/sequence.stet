@@ -101,6 +101,19 @@ internal proof fn Sequence.is_packed(self) {
   }
 }
 
+proof fn Sequence.layer_can_be_reordered(
+  self,
+  layer: Int,
+  before: [Op<T, Lane>],
+  ops: [Op<T, Lane>],
+) {
+  require @is_layer(layer, before) and is_permutation(ops, before)
+  claim @is_layer(layer, ops)
+
+  permutation_distinct(ops, before, op => op.lanes.first())
+  permutation_has_same_items(ops, before)
+}
+
 proof fn Sequence.no_layer_is_empty(self) {
   claim every layer in 0..@grid.layers.depth() {
     any id: Id { @level(id) == layer }

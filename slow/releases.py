@@ -174,6 +174,12 @@ fn is_placed(song: Song, id: Id, lane: Lane) -> Bool {
     and song.last(lane) is not none
 }
 
+fn in_my_order(song: Song, order: [Lane]) -> List<List<Op<Text, Lane>>> {
+  claim result.size == song.depth() and every layer, ops in result { song.is_layer(layer, ops) }
+
+  song.layers_by(lane => order.find(lane) else order.size)
+}
+
 fn follow(song: Song, id: Id, lane: Lane) {
   claim succeeds == song.has(id)
 
@@ -184,6 +190,7 @@ fn follow(song: Song, id: Id, lane: Lane) {
   q = add(edit song)
   follow(song, q, first)
   Console.print("{is_listed(song, q, 1, first)} {is_placed(song, q, first)}")
+  Console.print(in_my_order(song, [second, first])[1][0].value)
   filter_out(edit song, surround(edit song, p))
   apply(edit song, stretches(song).map(run => Rewrite { block: run, ops: [] }))
   split(edit song, p)
@@ -191,7 +198,7 @@ fn follow(song: Song, id: Id, lane: Lane) {
   clear(edit song, song.lane(first)[1..])
   rename(edit song, p)
   Console.print("{is_same(song, rebuilt([Op { value: "intro", lanes: [second] }]))}")
-""", "true true\ntrue")
+""", "true true\nq\ntrue")
 
 # Only lanes that have `<` allow this call.
 SORTED_LAYERS = Use("sorted layers", """

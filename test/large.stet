@@ -94,6 +94,7 @@ fn deep() {
   var sequence = Numbers.new()
   ops = List.filled_by(count, value => Op<Int, Int> { value, lanes: [0] })
   timed("deep: insert all", () => { _ = sequence.insert_all(0, ops) })
+  timed("deep: list", () => check(sequence.layers_by(lane => lane).size == count, "every layer"))
   timed("deep: remove the first", () => { sequence.remove(found(sequence.first(0))) })
   timed("deep: replace the first half", () => {
     _ = sequence.replace(sequence.lane(0)[..count / 2], copy ops[..count / 4])
@@ -113,6 +114,11 @@ fn wide() {
   timed("wide: append", () => {
     for lane in every_lane { _ = sequence.append(lane, [lane]) }
     _ = sequence.append(-1, every_lane)
+  })
+
+  timed("wide: list from the last lane to the first", () => {
+    listed = sequence.layers_by(lane => -lane)
+    check(listed[0].map(op => op.value) == every_lane.reversed(), "the layer is in that order")
   })
 
   timed("wide: insert one on every lane", () => { _ = sequence.insert(0, -2, every_lane) })

@@ -298,6 +298,29 @@ test "it agrees with the plain version after every edit" (start: Start, edits: E
   for item in pair.plain.items { pair.compare_reach(item.value) }
 }
 
+// With so few ranks, lanes often tie.
+type Rank = Int where 0 <= it < lane_count
+
+test "a listing is the plain version's, but for ties" (
+  start: Start,
+  edits: Edits,
+  drawn: [Rank; lane_count],
+) {
+  var pair = Pair { real: Sequence.new() }
+  for lanes in start { pair.apply(:append(lanes)) }
+  for step in edits { pair.apply(step) }
+
+  strict = List.filled_by(lane_count, lane => drawn[lane] * lane_count + lane)
+  expected = pair.plain.listing(strict)
+  expect pair.real.layers_by(lane => strict[lane]) == expected
+  expect Sequence.of(pair.plain.items).layers_by(lane => strict[lane]) == expected
+  expect pair.real.layers_by(lane => lane) == pair.real.layers()
+
+  tied = pair.real.layers_by(lane => drawn[lane])
+  expect tied.all(items => items.map(item => drawn[item.lanes[0]]).is_sorted())
+  expect tied.map(items => items.sorted_by(item => strict[item.lanes[0]])) == expected
+}
+
 // Whether one sequence takes none of these ids for its own.
 fn knows_none(sequence: Sequence<Int, Lane>, ids: [Id]) -> Bool {
   ids.all(id => not sequence.has(id))

@@ -25,6 +25,14 @@ pub fn Plain.layers(self) -> Map<Int, Int> {
   layers
 }
 
+// Returns each layer's items, by the ranks of their first lanes.
+pub fn Plain.listing(self, ranks: [Int]) -> List<List<Item>> {
+  layers = @layers()
+  by_rank = @items.sorted_by(item => ranks[item.lanes[0]])
+  depth = (layers.values().max() else -1) + 1
+  List.filled_by(depth, layer => by_rank.filter(item => layers[item.value] == layer))
+}
+
 pub fn Plain.insert(edit self, layer: Int, new: [Item]) {
   layers = @layers()
   @items = @items.filter(item => layers[item.value] < layer)
