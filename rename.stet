@@ -6,11 +6,11 @@ pub type RenameRefusal<Lane> =
   | unknown_lane(Lane)  // No operation uses this old name.
   | name_taken(Lane)    // Another lane has this new name.
 
-RenameRefusal<Lane> is Shown {
+RenameRefusal<Lane: Shown> is Shown {
   fn text(self) -> LogLine {
     match self {
-      :unknown_lane(_) => "no operation uses the lane that's to be renamed"
-      :name_taken(_) => "another lane already has the new name"
+      :unknown_lane(lane) => "no operation uses the lane {lane}, which was to be renamed"
+      :name_taken(lane) => "another lane already has the new name {lane}"
     }
   }
 }

@@ -11,12 +11,12 @@ pub type RewriteRefusal<Lane> =
   | shared_op(Size, Size, Id)  // Both blocks have this operation. The earlier position is first.
   | tangled(List<Size>)  // Each of these blocks depends on the next, and the last on the first.
 
-RewriteRefusal<Lane> is Shown {
+RewriteRefusal<Lane: Shown> is Shown {
   fn text(self) -> LogLine {
     match self {
       :refused_alone(position, refusal) => "rewrite {position}: {refusal}"
-      :foreign_lane(position, _) =>
-        "rewrite {position}: a replacement uses a lane that its block doesn't"
+      :foreign_lane(position, lane) =>
+        "rewrite {position}: a replacement uses the lane {lane}, which its block doesn't"
       :shared_op(first, second, _) => "rewrites {first} and {second}: the blocks share an operation"
       :tangled(positions) => "rewrites {positions}: each block has to come before the others"
     }

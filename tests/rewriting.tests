@@ -123,7 +123,7 @@ fn message(words: Str, lines: [Str]) -> Text {
 expect message("p(a)", ["p > x()"]) == "rewrite 0: an operation has to use at least one lane"
 
 expect message("p(a)", ["p > x(b)"])
-  == "rewrite 0: a replacement uses a lane that its block doesn't"
+  == "rewrite 0: a replacement uses the lane b, which its block doesn't"
 
 expect message("p(a)", ["p >", "p >"]) == "rewrites 0 and 1: the blocks share an operation"
 
