@@ -176,10 +176,13 @@ internal fn Grid.change(edit self, gone: Set<Slot>, cut: Cut, arrivals: [Arrival
   @repack(disturbed)
   proof @rows_rise()
   proof @order_follows_rows(emptied, cut, arrivals)
+
+  // That lemma compares with the emptied grid, where no slot that's left had moved yet.
   prove every slot: Slot {
     if @has(slot) { emptied.level(slot) == (old self).level(slot) }
   }
 
+  // So those slots were still in their old order.
   prove every a: Slot {
     every b: Slot {
       if (old self).precedes(a, b) and not gone.has(a) and not gone.has(b) {
@@ -309,8 +312,6 @@ fn runs_by_lane<Lane: Key + Copy + Owned>(arrivals: [Arrival<Lane>]) -> Map<Lane
             + if arrival.lanes[..named].has(other) { [arrival.slot] } else { [] }
       }
 
-      proof has_one_more(arrival.lanes, named)
-      prove not (before.get(lane) else []).has(arrival.slot)
       spec was = runs
       edit run = runs.get_or_insert(lane, [])
       prove (run.last() == arrival.slot) == arrival.lanes[..named].has(lane)
@@ -387,14 +388,7 @@ fn Grid.take_out(edit self, gone: Set<Slot>) {
 
   proof @rows_rise()
   @take_out_of_rows(gone)
-  for slot in gone {
-    invariant every other: Slot {
-      @level(other)
-        == if gone.has(other) and not _rest.has(other) { -1 } else { (old self).level(other) }
-    }
-
-    @layers.set(slot, none)
-  }
+  for slot in gone { @layers.set(slot, none) }
 
   prove every slot: Slot { @is_settled(slot) or (old self).follows_any(slot, gone) } by {
     @loss_only_moves_followers(old self, gone, slot)

@@ -95,12 +95,15 @@ fn Sequence.finds_twins_in<T: Owned + Equal, Lane: Key + Copy + Owned>(
   }
 
   members = @grid.layers.members_of(layer)
+
+  // Each operation in the layer is a member.
   prove every id: Id {
     if @level(id) == layer {
       @ops.find(id) is some(slot) and members.has(slot) and @ops.id_at(slot) == id
     }
   }
 
+  // And each member is an operation in the layer.
   prove every slot in members {
     @grid.level(slot) == layer and @level(@ops.id_at(slot)) == layer
   }
@@ -667,6 +670,7 @@ pub fn Sequence.replace(edit self, block: [Id], take ops: List<Op<T, Lane>>) -> 
     }
   }
 
+  // This is what places the new operations on lanes that the block didn't use.
   prove every id: Id {
     if @ops.find(id) is some(slot) and not block.has(id) {
       @grid.is_ahead_of(slot, cut) == @stays_ahead_of(id, block)

@@ -13,14 +13,18 @@ proof fn Grid.row_rises(self, lane: Lane) {
 
   row = @rows.row(lane)
   @rows.row_is_linked(lane)
+
+  // A slot that's on a lane is only settled if it has a layer.
   prove every j in 0..row.size { @has(row[j]) } by {
     prove @rows.uses(row[j], lane) and @is_settled(row[j])
   }
 
+  // That layer is later than its predecessor's.
   prove every j in 1..row.size { @level(row[j - 1]) < @level(row[j]) } by {
     prove @is_earliest(row[j], @level(row[j]))
   }
 
+  // The rest is induction along the row.
   prove every j in 0..row.size {
     every i in 0..j { @level(row[i]) < @level(row[j]) }
   }
@@ -41,10 +45,6 @@ internal proof fn Grid.neighbors_precede(self) {
       (if @rows.previous(slot, lane) is some(other) { @has(other) and @precedes(other, slot) })
         and if @rows.next(slot, lane) is some(other) { @has(slot) and @precedes(slot, other) }
     }
-  } by {
-    @row_rises(lane)
-    @rows.link_names_neighbors(slot, lane)
-    @rows.row_is_linked(lane)
   }
 }
 
@@ -101,13 +101,6 @@ proof fn Grid.cut_holds_without(self, before: Grid<Lane>, lane: Lane, gone: Set<
   require before.is_cut_on(lane, cut) and @rows.row(lane) == without(before.rows.row(lane), gone)
   require every slot: Slot { gone.has(slot) or @level(slot) == before.level(slot) }
   claim @is_cut_on(lane, cut)
-
-  row = without(before.rows.row(lane), gone)
-  prove every j in 0..row.size {
-    every i in 0..j {
-      if before.is_ahead_of(row[j], cut) { before.is_ahead_of(row[i], cut) }
-    }
-  }
 }
 
 spec fn is_queued(pending: Heap<Turn>, slot: Slot) -> Bool {
@@ -177,15 +170,6 @@ proof fn run_grows<Lane: Equal>(
   require is_run(before, arrivals[..done], lane) and is_in_arrival_order(before, arrivals)
   require run == before + if arrivals[done].lanes.has(lane) { [arrivals[done].slot] } else { [] }
   claim is_run(run, arrivals[..done + 1], lane) and is_in_arrival_order(run, arrivals)
-
-  prove every slot: Slot {
-    arrives_on(arrivals[..done + 1], slot, lane)
-      == (before.has(slot) or (slot == arrivals[done].slot and arrivals[done].lanes.has(lane)))
-  }
-
-  prove every slot in before {
-    slot != arrivals[done].slot and arrives_sooner(slot, arrivals[done].slot, arrivals)
-  }
 }
 
 spec fn Grid.is_in_order(self, row: [Slot], cut: Cut, arrivals: [Arrival<Lane>]) -> Bool {
@@ -256,9 +240,7 @@ proof fn Grid.keeps_order_on(
   require before.precedes_on(lane, a, b)
   claim @precedes(a, b)
 
-  before.row_is_by_level(lane, a, b)
   prove @rows.uses(a, lane) and @rows.uses(b, lane)
-  prove @rows.row(lane).find(a) is some(i) and @rows.row(lane).find(b) is some(j) and i < j
 }
 
 internal proof fn Grid.row_is_by_level(self, lane: Lane, a: Slot, b: Slot) {
@@ -301,8 +283,6 @@ proof fn Grid.other_lanes_stay(
     if other != lane and was.has_made_room(before, other, cut, arrivals, were_following) {
       @has_made_room(before, other, cut, arrivals, followers)
     }
-  } by {
-    prove @rows.has_same_lane(was.rows, other)
   }
 
   claim every other: Lane {

@@ -225,7 +225,6 @@ proof fn Sequence.lane_follows_list(self, ids: [Id], ops: [Op<T, Lane>], lane: L
   }
 
   prove every slot in slots { row.has(slot) }
-  @grid.rows.row_is_linked(lane)
   prove every slot in row { @ops.is_used(slot) and @uses(@ops.id_at(slot), lane) }
   prove every slot in row { users.has(@ops.id_at(slot)) and slots.has(slot) }
   same_members_sorted(row, slots, (a, b) => @grid.level(a) < @grid.level(b))

@@ -496,10 +496,6 @@ internal proof fn Sequence.plan_decides_lanes<T: Owned + Equal, Lane: Key + Copy
     }
   }
 
-  prove every j in 0..ids.size {
-    every i in 0..j { twins[i] != twins[j] }
-  }
-
   @lanes_follow_list(ids, ops)
   other.lanes_follow_list(twins, ops)
 }

@@ -52,6 +52,8 @@ proof fn ranked_listings_agree(
       is_listed_too(a, left[layer], b, right[layer], layer)
       is_listed_too(b, right[layer], a, left[layer], layer)
       prove every op in left[layer] { a.has_lane(op.lanes[0]) }
+
+      // So the ranks tell apart the first lanes on this side too.
       prove every op in right[layer] { a.has_lane(op.lanes[0]) }
       same_members_sorted(
         left[layer],

@@ -82,8 +82,8 @@ proof fn steps_back_are_dependencies<Lane: Key + Copy + Owned>(grid: Grid<Lane>,
       grid.has(earlier) and grid.depends_on(slot, earlier)
     }
   } by {
-    grid.neighbors_precede()
-    prove grid.precedes(earlier, slot)
+    grid.neighbors_precede()            // The two are neighbors on some lane.
+    prove grid.precedes(earlier, slot)  // That makes a chain of one step.
   }
 }
 

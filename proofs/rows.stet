@@ -22,8 +22,6 @@ internal proof fn Rows.row_is_linked(self, lane: Lane) {
   claim every j in 1..row.size {
     @previous(row[j], lane) == row[j - 1] and @next(row[j - 1], lane) == row[j]
   }
-
-  prove is_linked(row, @links, lane)
 }
 
 internal proof fn Rows.link_names_neighbors(self, slot: Slot, lane: Lane) {
@@ -32,8 +30,6 @@ internal proof fn Rows.link_names_neighbors(self, slot: Slot, lane: Lane) {
   claim if @link(slot, lane) is some(link) {
     row.find(slot) is some(at) and link.previous == row.get(at - 1) and link.next == row.get(at + 1)
   }
-
-  prove is_linked(row, @links, lane)
 }
 
 // Whatever made a row lose some slots, its links have kept up.
@@ -50,18 +46,10 @@ internal proof fn Rows.links_follow_loss(self, before: Rows<Lane>, lane: Lane, g
       or (before.previous(slot, lane) is some(previous) and gone.has(previous))
       or @previous(slot, lane) == before.previous(slot, lane)
   } by {
-    before.link_names_neighbors(slot, lane)
     if before.row(lane).find(slot) is some(at) {
       without_keeps_neighbors(before.row(lane), gone, at)
-      @link_is_at(lane, without(before.row(lane)[..at], gone).size)
     }
   }
-}
-
-proof fn Rows.link_is_at(self, lane: Lane, at: Int) {
-  claim if @row(lane).get(at) is some(slot) { @previous(slot, lane) == @row(lane).get(at - 1) }
-
-  prove is_linked(@row(lane), @links, lane)
 }
 
 proof fn without_part(row: [Slot], start: Int, end: Int, gone: Set<Slot>) {

@@ -110,8 +110,8 @@ proof fn Sequence.layer_can_be_reordered(
   require @is_layer(layer, before) and is_permutation(ops, before)
   claim @is_layer(layer, ops)
 
-  permutation_distinct(ops, before, op => op.lanes.first())
-  permutation_has_same_items(ops, before)
+  permutation_distinct(ops, before, op => op.lanes.first())  // None is repeated.
+  permutation_has_same_items(ops, before)                    // None is lost or added.
 }
 
 proof fn Sequence.no_layer_is_empty(self) {
@@ -202,6 +202,7 @@ proof fn Sequence.block_follows_slots(self, block: [Id], slots: Set<Slot>) {
       @stays_ahead_of(id, block) == @grid.stays_ahead_of(slot, slots)
     }
   } by {
+    // This comes from the same lemma.
     @block_looks_the_same_from(id, block, slots)
   }
 }
@@ -226,6 +227,8 @@ proof fn Sequence.block_looks_the_same_from(self, id: Id, block: [Id], slots: Se
   }
 
   @chains_follow_slots()
+
+  // Each part of the two definitions carries over separately.
   if @ops.find(id) is some(slot) {
     prove block.has(id) == slots.has(slot)
     prove (any member in block { @depends_on(id, member) }) == @grid.depends_on_any(slot, slots)
