@@ -41,10 +41,12 @@ BOOL = Kind("Bool", "Bool", "false", "true")
 U8 = Kind("u8", "u8", "0", "1")
 U32 = Kind("u32", "u32", "0", "1")
 REGISTER = Kind("0 to 63", "Int where 0 <= it < 64", "0", "1")
+INT = Kind("Int", "Int", "0", "1")
+TEXT = Kind("Text", "Text", '"a"', '"b"')
 
 # These are the kinds that README.md says are checked.
 VARIANTS = [tracks(count) for count in range(2, 9)]
-ORDERED = [BOOL, U8, U32, REGISTER, Kind("Int", "Int", "0", "1"), Kind("Text", "Text", '"a"', '"b"')]
+ORDERED = [BOOL, U8, U32, REGISTER, INT, TEXT]
 
 APPEND = Use("append", """
 fn add(edit song: Song) -> Id {
