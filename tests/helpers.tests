@@ -13,11 +13,11 @@ pub fn lanes(word: Str) -> List<Char> { word.char_list().filter(char => not char
 pub fn packed(words: Str) -> Words { Sequence.of(ops(words)) }
 
 // Writes the layers as in "ab c | bc".
-pub fn shown(sequence: Words) -> Text {
+pub fn shown<Lane: Key + Copy + Owned + Ordered>(sequence: Sequence<Text, Lane>) -> Text {
   sequence.layers().map(layer => layer.map(op => op.value).join(" ")).join(" | ")
 }
 
-pub fn id_of(sequence: Words, word: Str) -> Id {
+pub fn id_of<Lane: Key + Copy + Owned>(sequence: Sequence<Text, Lane>, word: Str) -> Id {
   sequence.ids().first_where(id => sequence.get(id)?.value == word) else panic("no {word}")
 }
 
@@ -31,6 +31,6 @@ pub fn named(words: Str) -> List<Op<Text, Char>> {
   })
 }
 
-pub fn values(sequence: Words, ids: [Id]) -> Text {
+pub fn values<Lane: Key + Copy + Owned>(sequence: Sequence<Text, Lane>, ids: [Id]) -> Text {
   ids.map(id => sequence.get(id)?.value else panic("an id finds nothing")).join(" ")
 }
