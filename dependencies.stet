@@ -11,7 +11,7 @@ pub fn Sequence.dependencies(self, id: Id) -> List<Id> fails Refusal {
   }
 
   found = reach.reached_from(@grid, @slot_of(id), :backward)
-  ids = @ids_at(found)
+  ids = @ops.ids_at(found)
   proof @dependencies_follow_slots(id, ids, found)
   proof @chains_follow_slots()
   ids
@@ -27,7 +27,7 @@ pub fn Sequence.dependents(self, id: Id) -> List<Id> fails Refusal {
   }
 
   proof @chains_follow_slots()
-  @ids_at(reach.reached_from(@grid, @slot_of(id), :forward))
+  @ops.ids_at(reach.reached_from(@grid, @slot_of(id), :forward))
 }
 
 // Copies an operation and all that it depends on into a new sequence, where each has the layer that

@@ -221,18 +221,17 @@ fn Sequence.change(edit self, gone: Set<Slot>, cut: Cut, take ops: List<Op<T, La
     }
   }
 
-  arrivals = store(edit @ops, ops)
+  added = @ops.add_all(ops)
+  arrivals = added.map(slot => Arrival { slot, lanes: @ops.value_at(slot).lanes[..] })
   @grid.change(gone, cut, arrivals)
-  ids = arrivals.map(arrival => @ops.id_at(arrival.slot))
+  ids = @ops.ids_at(added)
   @ops.remove_all(gone)
   proof {
     (old self).ids_follow_slots()
     @ids_follow_slots()
   }
 
-  prove every i, id in ids {
-    @ops.find(id) == arrivals[i].slot and not (old @grid).has(arrivals[i].slot)
-  }
+  prove every i, id in ids { @ops.find(id) == added[i] and not (old @grid).has(added[i]) }
 
   prove every id: Id {
     if (old self).has(id) and @has(id) { @ops.find(id) == (old @ops).find(id) }
@@ -244,23 +243,8 @@ fn Sequence.change(edit self, gone: Set<Slot>, cut: Cut, take ops: List<Op<T, La
 
   prove every i, id in ids { @holds(id, (old ops)[i]) and not (old self).has_issued(id) }
   prove every j in 0..ids.size {
-    every i in 0..j { not @grid.precedes(arrivals[j].slot, arrivals[i].slot) }
+    every i in 0..j { not @grid.precedes(added[j], added[i]) }
   }
 
   ids
-}
-
-fn store<T: Owned, Lane: Copy + Owned + Equal>(
-  edit slots: Slots<Op<T, Lane>>,
-  take ops: List<Op<T, Lane>>,
-) -> List<Arrival<Lane>> {
-  claim has_stored(slots, old slots, result, old ops)
-
-  var arrivals = List<Arrival<Lane>>()
-  for op in take ops {
-    lanes = copy op.lanes
-    arrivals.push(Arrival { slot: slots.add(op), lanes })
-  }
-
-  arrivals
 }

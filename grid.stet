@@ -2,16 +2,16 @@
 part grid_terms, proofs/grid
 
 import ./layers { Layers }
-import ./rows { Link, Rows, has_no_repeats, without }
-import ./slots { Slot }
+import ./rows { Link, Rows, without }
+import ./slots { Slot, has_no_repeats }
 
 internal type Grid<Lane: Key + Copy + Owned> {
   pub readonly rows: Rows<Lane>,
   pub readonly layers: Layers,
 }
 
-// A slot that's to be added, and the lanes that it uses.
-internal data Arrival<Lane> { slot: Slot, lanes: List<Lane> }
+// A slot that's to be added, and the lanes that it uses, which are borrowed from its operation.
+internal data Arrival<Lane> { slot: Slot, lanes: [Lane] }
 
 // A place to add slots. What's in earlier layers comes before it, unless that's held back. Whatever
 // follows a slot that's held back has to be after the cut too, or the order could have a cycle.

@@ -20,13 +20,3 @@ fn Sequence.slots_of(self, ids: [Id]) -> Set<Slot> fails Refusal {
   for id in ids { found.add(@slot_of(id)) }
   found
 }
-
-fn Sequence.ids_at(self, slots: [Slot]) -> List<Id> {
-  proved require every slot in slots { @ops.is_used(slot) }
-  claim result.size == slots.size and every i, id in result { @ops.find(id) == slots[i] }
-  claim every id: Id {
-    result.has(id) == (@ops.find(id) is some(slot) and slots.has(slot))
-  }
-
-  slots.map(slot => @ops.id_at(slot))
-}

@@ -12,10 +12,9 @@ part reads, listings, equality, dependencies, edits, rename, rewrite, runs, ids,
 part proofs/sequence, proofs/equality, proofs/lane_order
 part proofs/rewrite_checks, proofs/rewrite, proofs/one_at_a_time, proofs/runs
 
-import ./grid { Arrival, Cut, Grid, are_distinct, arrives }
+import ./grid { Arrival, Cut, Grid }
 import ./reach
-import ./rows { has_no_repeats }
-import ./slots { Slot, Slots }
+import ./slots { Slot, Slots, has_no_repeats }
 import ./units { Owners, Unit, is_lineup, turn_of, unit_of }
 
 // Refers to one operation, wherever it moves, until it's removed. Use it only with the sequence

@@ -6,7 +6,7 @@ pub fn Sequence.layer(self, layer: Int) -> List<Id> {
   claim every id: Id { result.has(id) == (@has(id) and @level(id) == layer) }
   claim result.all_distinct(id => id)
 
-  @ids_at(@grid.layers.members_of(layer))
+  @ops.ids_at(@grid.layers.members_of(layer))
 }
 
 // Returns every operation, layer by layer, so each comes after all that it depends on.
@@ -52,7 +52,7 @@ pub fn Sequence.lane(self, lane: Lane) -> List<Id> {
   claim every i in 1..result.size { @level(result[i - 1]) < @level(result[i]) }
 
   proof @grid.rows_rise()
-  @ids_at(@grid.rows.row(lane))
+  @ops.ids_at(@grid.rows.row(lane))
 }
 
 pub fn Sequence.lane_size(self, lane: Lane) -> Size {

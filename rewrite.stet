@@ -142,15 +142,9 @@ fn Sequence.carry_out(
   @ops.remove_all(Set.of(plan.owners.keys()))
   prove has_added_slots(@ops, old @ops, added, old rewrites)
   prove every slot: Slot { @grid.has(slot) == @ops.is_used(slot) }
-  ids = added.map(own => ids_in(@ops, own))
+  ids = added.map(own => @ops.ids_at(own))
   proof @refill_rewrites(old self, plan, old rewrites, added, ids)
   ids
-}
-
-fn ids_in<T: Owned>(ops: Slots<T>, slots: [Slot]) -> List<Id> {
-  claim result.size == slots.size and every i, id in result { id == ops.id_at(slots[i]) }
-
-  slots.map(slot => ops.id_at(slot))
 }
 
 // Returns the slots of each rewrite's new operations.
@@ -166,18 +160,9 @@ fn store_replacements<T: Owned, Lane: Copy + Owned + Equal>(
     invariant has_added_slots(ops, old ops, added, (old rewrites)[..done])
     invariant every slot: Slot { is_added(added, slot) or ops.keeps(old ops, slot) }
 
-    added.push(store_slots(edit ops, take rewrite.ops))
+    added.push(ops.add_all(take rewrite.ops))
   }
 
-  added
-}
-
-fn store_slots<T: Owned>(edit slots: Slots<T>, take values: List<T>) -> List<Slot> {
-  claim holds_new(slots, old slots, result, old values) and slots.is_no_older_than(old slots)
-  claim every slot: Slot { result.has(slot) or slots.keeps(old slots, slot) }
-
-  var added = List<Slot>()
-  for value in take values { added.push(slots.add(value)) }
   added
 }
 

@@ -5,7 +5,7 @@
 part proofs/rows
 
 import ./peak { Peak }
-import ./slots { Slot }
+import ./slots { Slot, has_no_repeats }
 
 internal data Link { previous: Slot?, next: Slot? }
 
@@ -281,10 +281,4 @@ spec fn is_linked<Lane: Key>(row: [Slot], links: [Map<Lane, Link>], lane: Lane) 
   has_no_repeats(row)
     and (every at, slot in row { link_in(links, slot, lane) == link_at(row, at) })
     and every slot: Slot { link_in(links, slot, lane) is none or row.has(slot) }
-}
-
-internal spec fn has_no_repeats(row: [Slot]) -> Bool {
-  every j in 0..row.size {
-    every i in 0..j { row[i] != row[j] }
-  }
 }

@@ -43,6 +43,17 @@ internal fn Slots.id_at(self, slot: Slot) -> Id {
   Id { slot, serial: @entries[slot].serial, generation: @generation }
 }
 
+internal fn Slots.ids_at(self, slots: [Slot]) -> List<Id> {
+  proved require every slot in slots { @is_used(slot) }
+  claim result.size == slots.size
+    and every i, id in result { id == @id_at(slots[i]) and @find(id) == slots[i] }
+  claim every id: Id {
+    result.has(id) == (@find(id) is some(slot) and slots.has(slot))
+  }
+
+  slots.map(slot => @id_at(slot))
+}
+
 internal fn Slots.value_at(self, slot: Slot) -> edit T {
   @entries[slot].value else panic("the slot is in use")
 }
@@ -62,6 +73,23 @@ internal fn Slots.add(edit self, take value: T) -> Slot {
 
   @entries.push(entry)
   @entries.size - 1
+}
+
+// Returns the slot of each value, in order.
+internal fn Slots.add_all(edit self, take values: List<T>) -> List<Slot> {
+  claim @holds_new(old self, result, old values) and @is_no_older_than(old self)
+  claim every slot: Slot { result.has(slot) or @keeps(old self, slot) }
+
+  var added = List<Slot>()
+  for done, value in take values {
+    // Without these, the proof takes a long search.
+    invariant @holds_new(old self, added, (old values)[..done]) and @is_no_older_than(old self)
+    invariant every slot: Slot { added.has(slot) or @keeps(old self, slot) }
+
+    added.push(@add(value))
+  }
+
+  added
 }
 
 internal fn Slots.remove(edit self, slot: Slot) -> T {
@@ -118,6 +146,21 @@ internal spec fn Slots.keeps(self, before: Slots<T>, slot: Slot) -> Bool {
   identical(@get(slot), before.get(slot)) and @id_in(slot) == before.id_in(slot)
 }
 
+// Whether these slots were free, and now hold these values under new ids.
+internal spec fn Slots.holds_new(self, before: Slots<T>, added: [Slot], values: [T]) -> Bool {
+  added.size == values.size and has_no_repeats(added) and every i, slot in added {
+    not before.is_used(slot)
+      and identical(@get(slot), some(values[i]))
+      and not before.has_issued(@id_at(slot))
+  }
+}
+
 internal spec fn Slots.only_changed(self, before: Slots<T>, slot: Slot) -> Bool {
   @is_no_older_than(before) and every other: Slot { other == slot or @keeps(before, other) }
+}
+
+internal spec fn has_no_repeats(slots: [Slot]) -> Bool {
+  every j in 0..slots.size {
+    every i in 0..j { slots[i] != slots[j] }
+  }
 }

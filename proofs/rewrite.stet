@@ -1,15 +1,6 @@
 // Packing the units again in a plan's order puts each block's replacements in its place.
 part of lanepack
 
-// Whether these slots were free, and now hold these values under new ids.
-spec fn holds_new<T: Owned>(slots: Slots<T>, before: Slots<T>, added: [Slot], values: [T]) -> Bool {
-  added.size == values.size and has_no_repeats(added) and every i, slot in added {
-    not before.is_used(slot)
-      and identical(slots.get(slot), some(values[i]))
-      and not before.has_issued(slots.id_at(slot))
-  }
-}
-
 spec fn is_added(added: [List<Slot>], slot: Slot) -> Bool {
   any own in added { own.has(slot) }
 }
@@ -31,7 +22,7 @@ spec fn has_added_slots<T: Owned, Lane: Owned>(
   added.size == rewrites.size
     and ops.is_no_older_than(before)
     and are_disjoint(added)
-    and every i, own in added { holds_new(ops, before, own, rewrites[i].ops) }
+    and every i, own in added { ops.holds_new(before, own, rewrites[i].ops) }
 }
 
 // A slot's unit, once each block stands for its replacements.

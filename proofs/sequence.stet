@@ -20,24 +20,6 @@ proof fn Sequence.lanes_follow_rows(self) {
   }
 }
 
-spec fn has_stored<T: Owned, Lane: Copy + Owned + Equal>(
-  slots: Slots<Op<T, Lane>>,
-  before: Slots<Op<T, Lane>>,
-  arrivals: [Arrival<Lane>],
-  ops: [Op<T, Lane>],
-) -> Bool {
-  arrivals.size == ops.size
-    and are_distinct(arrivals)
-    and slots.is_no_older_than(before)
-    and (every slot: Slot { arrives(arrivals, slot) or slots.keeps(before, slot) })
-    and every i, arrival in arrivals {
-      not before.is_used(arrival.slot)
-        and identical(slots.get(arrival.slot), some(ops[i]))
-        and not before.has_issued(slots.id_at(arrival.slot))
-        and arrival.lanes == ops[i].lanes
-    }
-}
-
 // Whether a lane has been renamed in just these slots, and every id is as it was.
 spec fn has_renamed_slots<T: Owned, Lane: Key + Copy + Owned>(
   ops: Slots<Op<T, Lane>>,
