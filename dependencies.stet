@@ -10,7 +10,7 @@ pub fn Sequence.dependencies(self, id: Id) -> List<Id> fails Refusal {
     every other: Id { result.has(other) == @depends_on(id, other) }
   }
 
-  found = reach.reached_from(@grid, @slot_of(id), :backward)
+  found = reach.reached_from(@grid, @slot_or_refuse(id), :backward)
   ids = @ops.ids_at(found)
   proof @dependencies_follow_slots(id, ids, found)
   proof @chains_follow_slots()
@@ -27,7 +27,7 @@ pub fn Sequence.dependents(self, id: Id) -> List<Id> fails Refusal {
   }
 
   proof @chains_follow_slots()
-  @ops.ids_at(reach.reached_from(@grid, @slot_of(id), :forward))
+  @ops.ids_at(reach.reached_from(@grid, @slot_or_refuse(id), :forward))
 }
 
 // Copies an operation and all that it depends on into a new sequence, where each has the layer that
@@ -62,7 +62,7 @@ pub fn Sequence.extract<T: Owned + Copy, Lane: Key + Copy + Owned>(
 
   ids = @dependencies(id) + [id]
   proof @dependencies_are_earlier(id)
-  ops = ids.map(each => copy @ops.value_at(@slot_of(each)))
+  ops = ids.map(each => copy @ops.value_at(@slot_or_refuse(each)))
   spec copied = ops
   extracted = Sequence.of_generation(@ops.generation + 1, ops)
   proof @copies_are_exact(ids, copied, extracted)

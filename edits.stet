@@ -28,7 +28,7 @@ pub fn Sequence.insert_before(edit self, id: Id, take value: T, lanes: [Lane]) -
       and @went_in_at(old self, result, (old self).level(id))
   }
 
-  @insert(@grid.layer(@slot_of(id)), value, lanes)
+  @insert(@grid.layer(@slot_or_refuse(id)), value, lanes)
 }
 
 // Inserts an operation at the layer after another's.
@@ -45,7 +45,7 @@ pub fn Sequence.insert_after(edit self, id: Id, take value: T, lanes: [Lane]) ->
       and @went_in_at(old self, result, (old self).level(id) + 1)
   }
 
-  @insert(@grid.layer(@slot_of(id)) + 1, value, lanes)
+  @insert(@grid.layer(@slot_or_refuse(id)) + 1, value, lanes)
 }
 
 // Inserts several operations at one place, in order, and returns their ids in that order.
@@ -92,7 +92,7 @@ pub fn Sequence.remove_all(edit self, ids: [Id]) fails Refusal {
 
   claim if succeeds { @has_only_changed(old self, ids, []) } else { identical(self, old self) }
 
-  _ = @change(@slots_of(ids), Cut {}, [])
+  _ = @change(@slots_or_refuse(ids), Cut {}, [])
 }
 
 // Removes the operations for which `keep` returns false, and then closes up the gaps once. It asks
@@ -171,7 +171,7 @@ pub fn Sequence.replace(edit self, block: [Id], take ops: List<Op<T, Lane>>) -> 
 
   if block.is_empty() { fail :empty_block }
   if ops.any(op => op.lanes.is_empty()) { fail :no_lanes }
-  gone = @slots_of(block)
+  gone = @slots_or_refuse(block)
   proof @block_follows_slots(block, gone)
   cut = reach.cut_for(@grid, gone) catch intruder {
     fail :interrupted_by(@ops.id_at(intruder.slot))

@@ -101,7 +101,7 @@ pub fn Sequence.next(self, id: Id, lane: Lane) -> Id? fails Refusal {
     }
   }
 
-  @ops.id_at(try @grid.next(@slot_of(id), lane))
+  @ops.id_at(try @grid.next(@slot_or_refuse(id), lane))
 }
 
 // Returns the lane's last operation that's in an earlier layer than this one.
@@ -118,5 +118,5 @@ pub fn Sequence.previous(self, id: Id, lane: Lane) -> Id? fails Refusal {
     }
   }
 
-  @ops.id_at(try @grid.previous(@slot_of(id), lane))
+  @ops.id_at(try @grid.previous(@slot_or_refuse(id), lane))
 }

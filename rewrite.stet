@@ -120,7 +120,7 @@ fn Sequence.lanes_of(self, block: [Id]) -> Set<Lane> {
     invariant every lane: Lane { lanes.has(lane) == @block_uses(block[..done], lane) }
 
     // A wide operation may be named many times.
-    if seen.add(id) { lanes.extend(@ops.value_at(@used_slot(id)).lanes) }
+    if seen.add(id) { lanes.extend(@ops.value_at(@slot_or_panic(id)).lanes) }
   }
 
   lanes

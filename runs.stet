@@ -30,7 +30,7 @@ pub fn Sequence.runs<T: Owned, Lane: Key + Copy + Owned, E>(
         and accepted.has(other) == is_accepted
     }
 
-    if accept(id, @ops.value_at(@used_slot(id))) { accepted.push(id) }
+    if accept(id, @ops.value_at(@slot_or_panic(id))) { accepted.push(id) }
   }
 
   @runs_among(accepted)
@@ -74,7 +74,7 @@ fn Sequence.run_to_join(self, id: Id, run_by_id: Map<Id, Size>) -> Size? {
     }
   }
 
-  lanes = @ops.value_at(@used_slot(id)).lanes
+  lanes = @ops.value_at(@slot_or_panic(id)).lanes
   run = try @run_before(id, lanes[0], run_by_id)
   if lanes.all(lane => @run_before(id, lane, run_by_id) == run) { run } else { none }
 }
@@ -85,7 +85,7 @@ fn Sequence.run_before(self, id: Id, lane: Lane, run_by_id: Map<Id, Size>) -> Si
   }
 
   proof @is_packed()
-  previous = @ops.id_at(try @grid.previous(@used_slot(id), lane))
+  previous = @ops.id_at(try @grid.previous(@slot_or_panic(id), lane))
   prove @uses(previous, lane) and @level(previous) < @level(id)
   prove every other: Id {
     if @uses(other, lane) {
