@@ -8,20 +8,7 @@ pub fn Sequence.layers<T: Owned + Copy, Lane: Key + Copy + Owned + Ordered>(
 ) -> List<List<Op<T, Lane>>> {
   claim result.size == @depth() and every layer, ops in result { @is_sorted_layer(layer, ops) }
 
-  List.filled_by(@depth(), layer => @sorted_layer(layer))
-}
-
-fn Sequence.sorted_layer<T: Owned + Copy, Lane: Key + Copy + Owned + Ordered>(
-  self,
-  layer: Int,
-) -> List<Op<T, Lane>> {
-  claim @is_sorted_layer(layer, result)
-
-  ops = @copy_of_layer(layer)
-  spec unsorted = ops
-  sorted = ops.sorted_by(op => op.lanes[0])
-  proof @layer_can_be_reordered(layer, unsorted, sorted)
-  sorted
+  @sorted_layers(op => op.lanes[0])
 }
 
 // Returns a copy of every layer, sorted by the ranks of its operations' first lanes, lowest first.
@@ -35,28 +22,39 @@ pub fn Sequence.layers_by<T: Owned + Copy, Lane: Key + Copy + Owned, Rank: Order
   // This calls `rank`, so it only covers a closure that has no effects.
   claim every ops in result { is_ranked(ops, rank) }
 
+  @sorted_layers(op => rank(op.lanes[0]))
+}
+
+// The key is given the whole operation, since `lane => lane` would copy each lane that it compared.
+fn Sequence.sorted_layers<T: Owned + Copy, Lane: Key + Copy + Owned, Rank: Ordered>(
+  self,
+  key: fn(Op<T, Lane>) -> Rank,
+) -> List<List<Op<T, Lane>>> {
+  claim result.size == @depth() and every layer, ops in result { @is_layer(layer, ops) }
+  claim every ops in result { is_sorted_by(ops, key) }
+
   var layers = List<List<Op<T, Lane>>>()
   for layer in 0..@depth() {
     invariant layers.size == layer and every i, ops in layers { @is_layer(i, ops) }
-    invariant every ops in layers { is_ranked(ops, rank) }
+    invariant every ops in layers { is_sorted_by(ops, key) }
 
-    layers.push(@ranked_layer(layer, rank))
+    layers.push(@sorted_layer(layer, key))
   }
 
   layers
 }
 
-fn Sequence.ranked_layer<T: Owned + Copy, Lane: Key + Copy + Owned, Rank: Ordered>(
+fn Sequence.sorted_layer<T: Owned + Copy, Lane: Key + Copy + Owned, Rank: Ordered>(
   self,
   layer: Int,
-  rank: fn(Lane) -> Rank,
+  key: fn(Op<T, Lane>) -> Rank,
 ) -> List<Op<T, Lane>> {
   claim @is_layer(layer, result)
-  claim is_ranked(result, rank)
+  claim is_sorted_by(result, key)
 
   var ops = @copy_of_layer(layer)
   spec unsorted = ops
-  ops.sort_by(op => rank(op.lanes[0]))
+  ops.sort_by(key)
   proof @layer_can_be_reordered(layer, unsorted, ops)
   ops
 }

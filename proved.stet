@@ -49,18 +49,18 @@ pub fn equality_agrees_with_layers(a: Numbers, b: Numbers) -> Bool {
   claim result
 
   (left, right) = (a.layers(), b.layers())
-  proof listings_agree(a, left, b, right)
+  proof listings_agree(a, left, b, right, lane => lane)
   (a == b) == (left == right)
 }
 
 // The same goes for `layers_by`, under any order that tells their lanes apart. With the right
 // table of ranks, this closure does whatever any without effects could do.
 pub fn equality_agrees_with_layers_by(a: Numbers, b: Numbers, ranks: Map<Int, Int>) -> Bool {
-  proved require tells_lanes_apart(ranks, a)
+  proved require tells_lanes_apart(lane => rank_in(ranks, lane), a)
   claim result
 
   (left, right) = (ranked_layers(a, ranks), ranked_layers(b, ranks))
-  proof ranked_listings_agree(a, left, b, right, ranks)
+  proof listings_agree(a, left, b, right, lane => rank_in(ranks, lane))
   (a == b) == (left == right)
 }
 
@@ -73,12 +73,10 @@ fn ranked_layers(sequence: Numbers, ranks: Map<Int, Int>) -> Listing {
 
 fn rank_in(ranks: Map<Int, Int>, lane: Int) -> Int { ranks.get(lane) else 0 }
 
-spec fn tells_lanes_apart(ranks: Map<Int, Int>, sequence: Numbers) -> Bool {
+spec fn tells_lanes_apart(rank: fn(Int) -> Int, sequence: Numbers) -> Bool {
   every a: Int {
     every b: Int {
-      if a != b and sequence.has_lane(a) and sequence.has_lane(b) {
-        rank_in(ranks, a) != rank_in(ranks, b)
-      }
+      if a != b and sequence.has_lane(a) and sequence.has_lane(b) { rank(a) != rank(b) }
     }
   }
 }

@@ -6,43 +6,17 @@ spec fn is_listing(sequence: Numbers, layers: Listing) -> Bool {
   layers.size == sequence.depth() and every layer, ops in layers { sequence.is_layer(layer, ops) }
 }
 
-proof fn listings_agree(a: Numbers, left: Listing, b: Numbers, right: Listing) {
-  require is_listing(a, left) and every layer, ops in left { a.is_sorted_layer(layer, ops) }
-  require is_listing(b, right) and every layer, ops in right { b.is_sorted_layer(layer, ops) }
-  claim a.has_same_layers(b) == (left == right)
-
-  if a.has_same_layers(b) {
-    // They have as many layers, and each layer has only one sorted order.
-    is_no_deeper(a, b)
-    is_no_deeper(b, a)  // This is the same argument from the other side.
-    prove every layer in 0..left.size { left[layer] == right[layer] } by {
-      is_listed_too(a, left[layer], b, right[layer], layer)
-      is_listed_too(b, right[layer], a, left[layer], layer)
-      same_members_sorted(
-        left[layer],
-        right[layer],
-        (x, y) => (x.lanes.first() else 0) < (y.lanes.first() else 0),
-      )
-    }
-  }
-
-  if left == right {
-    listing_finds_twins(a, b, left)
-    listing_finds_twins(b, a, left)  // This is the same argument from the other side.
-  }
-}
-
-proof fn ranked_listings_agree(
+// Under an order that tells the lanes apart, each layer has only one listing.
+proof fn listings_agree(
   a: Numbers,
   left: Listing,
   b: Numbers,
   right: Listing,
-  ranks: Map<Int, Int>,
+  rank: fn(Int) -> Int,
 ) {
-  require tells_lanes_apart(ranks, a)
-  require is_listing(a, left) and every ops in left { is_ranked(ops, lane => rank_in(ranks, lane)) }
-  require is_listing(b, right)
-    and every ops in right { is_ranked(ops, lane => rank_in(ranks, lane)) }
+  require tells_lanes_apart(rank, a)
+  require is_listing(a, left) and every ops in left { is_ranked(ops, rank) }
+  require is_listing(b, right) and every ops in right { is_ranked(ops, rank) }
   claim a.has_same_layers(b) == (left == right)
 
   if a.has_same_layers(b) {
@@ -58,7 +32,7 @@ proof fn ranked_listings_agree(
       same_members_sorted(
         left[layer],
         right[layer],
-        (x, y) => rank_in(ranks, x.lanes.first() else 0) < rank_in(ranks, y.lanes.first() else 0),
+        (x, y) => rank(x.lanes.first() else 0) < rank(y.lanes.first() else 0),
       )
     }
   }

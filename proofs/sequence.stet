@@ -83,6 +83,16 @@ internal proof fn Sequence.is_packed(self) {
   }
 }
 
+// Whether no operation comes after one with a higher key.
+spec fn is_sorted_by<T: Owned, Lane: Owned, Rank: Ordered>(
+  ops: [Op<T, Lane>],
+  key: fn(Op<T, Lane>) -> Rank,
+) -> Bool {
+  every j in 0..ops.size {
+    every i in 0..j { not (key(ops[j]) < key(ops[i])) }
+  }
+}
+
 proof fn Sequence.layer_can_be_reordered(
   self,
   layer: Int,
