@@ -260,11 +260,11 @@ fn Grid.put_in_rows(edit self, cut: Cut, arrivals: [Arrival<Lane>]) -> List<Slot
   claim every lane: Lane { @only_displaced(old self, lane, arrivals, result) }
 
   var followers = List<Slot>()
-  runs = runs_by_lane(arrivals)
-  for lane, run in runs {
+  batches = batches_by_lane(arrivals)
+  for lane, batch in batches {
     invariant identical(@layers, old @layers)
     invariant every other: Lane {
-      if runs.has(other) and not _rest.has(other) {
+      if batches.has(other) and not _rest.has(other) {
         @has_made_room(old self, other, cut, arrivals, followers)
       } else {
         @rows.has_same_lane(old @rows, other)
@@ -272,11 +272,11 @@ fn Grid.put_in_rows(edit self, cut: Cut, arrivals: [Arrival<Lane>]) -> List<Slot
     }
 
     spec (was, were_following) = (self, followers)
-    prove @rows.has_same_lane(old @rows, lane) and is_run(run, arrivals, lane)
+    prove @rows.has_same_lane(old @rows, lane) and is_batch(batch, arrivals, lane)
     at = @count_ahead_of(cut, lane)
-    proof { (old self).run_fits_in(lane, at, run, cut, arrivals) }
+    proof { (old self).batch_fits_in(lane, at, batch, cut, arrivals) }
     if @rows.row(lane).get(at) is some(follower) { followers.push(follower) }
-    @rows.insert(lane, at, run)
+    @rows.insert(lane, at, batch)
     prove @has_gained(old self, lane, arrivals)
     prove @only_displaced(old self, lane, arrivals, followers)
     proof @other_lanes_stay(was, old self, lane, cut, arrivals, were_following, followers)
@@ -294,43 +294,44 @@ fn Grid.count_ahead_of(self, cut: Cut, lane: Lane) -> Size {
   @rows.row(lane).partition_point(slot => @layer(slot) < cut.layer and not cut.held_back.has(slot))
 }
 
-fn runs_by_lane<Lane: Key + Copy + Owned>(arrivals: [Arrival<Lane>]) -> Map<Lane, List<Slot>> {
+// A lane's batch is the slots that go into it together, in order.
+fn batches_by_lane<Lane: Key + Copy + Owned>(arrivals: [Arrival<Lane>]) -> Map<Lane, List<Slot>> {
   proved require are_distinct(arrivals)
-  claim every lane: Lane { is_run(result.get(lane) else [], arrivals, lane) }
+  claim every lane: Lane { is_batch(result.get(lane) else [], arrivals, lane) }
   claim every lane: Lane { is_in_arrival_order(result.get(lane) else [], arrivals) }
 
-  var runs = Map<Lane, List<Slot>>()
+  var batches = Map<Lane, List<Slot>>()
   for done, arrival in arrivals {
-    invariant every lane: Lane { is_run(runs.get(lane) else [], arrivals[..done], lane) }
-    invariant every lane: Lane { is_in_arrival_order(runs.get(lane) else [], arrivals) }
+    invariant every lane: Lane { is_batch(batches.get(lane) else [], arrivals[..done], lane) }
+    invariant every lane: Lane { is_in_arrival_order(batches.get(lane) else [], arrivals) }
 
-    spec before = runs
+    spec before = batches
     for named, lane in arrival.lanes {
       invariant every other: Lane {
-        (runs.get(other) else [])
+        (batches.get(other) else [])
           == (before.get(other) else [])
             + if arrival.lanes[..named].has(other) { [arrival.slot] } else { [] }
       }
 
-      spec was = runs
-      edit run = runs.get_or_insert(lane, [])
-      prove (run.last() == arrival.slot) == arrival.lanes[..named].has(lane)
-      if run.last() != arrival.slot { run.push(arrival.slot) }
-      prove (runs.get(lane) else []) == (before.get(lane) else []) + [arrival.slot]
+      spec was = batches
+      edit batch = batches.get_or_insert(lane, [])
+      prove (batch.last() == arrival.slot) == arrival.lanes[..named].has(lane)
+      if batch.last() != arrival.slot { batch.push(arrival.slot) }
+      prove (batches.get(lane) else []) == (before.get(lane) else []) + [arrival.slot]
       prove every other: Lane {
-        other == lane or (runs.get(other) else []) == (was.get(other) else [])
+        other == lane or (batches.get(other) else []) == (was.get(other) else [])
       }
     }
 
     prove every lane: Lane {
-      is_run(runs.get(lane) else [], arrivals[..done + 1], lane)
-        and is_in_arrival_order(runs.get(lane) else [], arrivals)
+      is_batch(batches.get(lane) else [], arrivals[..done + 1], lane)
+        and is_in_arrival_order(batches.get(lane) else [], arrivals)
     } by {
-      run_grows(before.get(lane) else [], runs.get(lane) else [], arrivals, done, lane)
+      batch_grows(before.get(lane) else [], batches.get(lane) else [], arrivals, done, lane)
     }
   }
 
-  runs
+  batches
 }
 
 // Returns the slots outside a set that directly follow one of its members.
@@ -478,24 +479,24 @@ fn widen<Lane: Key + Copy + Owned>(
 // for as far as they spread.
 //
 // Slots are visited in the order of the layers that they had. So a slot's predecessors have all
-// settled when its turn comes, and it moves at most once.
+// settled when it's reached, and it moves at most once.
 fn Grid.repack(edit self, disturbed: [Slot]) {
   proved require every slot: Slot { @is_settled(slot) or disturbed.has(slot) }
   claim @is_packed() and identical(@rows, old @rows)
   claim every slot: Slot { @has(slot) == (old self).has(slot) }
 
-  var pending = Heap<Turn>(), latest: Slot? = none
+  var pending = Heap<Queued>(), latest: Slot? = none
   for done, slot in disturbed {
     invariant every queued in disturbed[..done] { is_queued(pending, queued) }
 
     @queue(edit pending, slot)
   }
 
-  while next_turn(edit pending) is some(slot) {
+  while dequeue(edit pending) is some(slot) {
     invariant every other: Slot { @is_settled(other) or is_queued(pending, other) }
     invariant if latest is some(other) { @is_settled(other) }
 
-    // A slot is queued once for each predecessor that moves, and those turns come out together.
+    // A slot is queued once for each predecessor that moves, and those entries come out together.
     if latest == slot { continue }
     latest = slot
     if @move_to_earliest(slot) { @queue_followers(edit pending, slot) }
@@ -519,7 +520,7 @@ fn Grid.move_to_earliest(edit self, slot: Slot) -> Bool {
   true
 }
 
-fn Grid.queue_followers(self, edit pending: Heap<Turn>, slot: Slot) {
+fn Grid.queue_followers(self, edit pending: Heap<Queued>, slot: Slot) {
   claim every other: Slot {
     if is_queued(old pending, other) or @rows.follows(other, slot) { is_queued(pending, other) }
   }
@@ -538,16 +539,16 @@ fn Grid.queue_followers(self, edit pending: Heap<Turn>, slot: Slot) {
   }
 }
 
-fn Grid.queue(self, edit pending: Heap<Turn>, slot: Slot) {
+fn Grid.queue(self, edit pending: Heap<Queued>, slot: Slot) {
   claim is_queued(pending, slot)
   claim every other: Slot {
     if is_queued(old pending, other) { is_queued(pending, other) }
   }
 
-  pending.push(Turn { layer: @layer(slot), slot }, is_sooner)
+  pending.push(Queued { layer: @layer(slot), slot }, is_sooner)
 }
 
-fn next_turn(edit pending: Heap<Turn>) -> Slot? {
+fn dequeue(edit pending: Heap<Queued>) -> Slot? {
   claim every slot: Slot {
     if is_queued(old pending, slot) {
       result == slot or (result is not none and is_queued(pending, slot))
@@ -557,9 +558,10 @@ fn next_turn(edit pending: Heap<Turn>) -> Slot? {
   pending.pop(is_sooner)?.slot
 }
 
-data Turn { layer: Size, slot: Slot }
+// A slot that's waiting to be repacked, and the layer that it had when it was queued.
+data Queued { layer: Size, slot: Slot }
 
-fn is_sooner(a: Turn, b: Turn) -> Bool { (a.layer, a.slot) < (b.layer, b.slot) }
+fn is_sooner(a: Queued, b: Queued) -> Bool { (a.layer, a.slot) < (b.layer, b.slot) }
 
 fn Grid.earliest_layer(self, slot: Slot) -> Size {
   claim @is_earliest(slot, result)

@@ -67,7 +67,7 @@ fn Sequence.copy_of_layer<T: Owned + Copy, Lane: Key + Copy + Owned>(
 
   members = @grid.layers.members_of(layer)
   ops = members.map(slot => copy @ops.value_at(slot))
-  proof @is_packed()
+  proof @layers_are_packed()
   prove every i, slot in members {
     @holds(@ops.id_at(slot), ops[i])
       and @level(@ops.id_at(slot)) == layer

@@ -11,7 +11,7 @@ pub proof fn no_layer_uses_a_lane_twice(sequence: Numbers, a: Id, b: Id, lane: I
   require a != b and sequence.uses(a, lane) and sequence.uses(b, lane)
   claim sequence.layer_of(a) != sequence.layer_of(b)
 
-  sequence.is_packed()
+  sequence.layers_are_packed()
 }
 
 // An operation is in the first layer, or shares a lane with one in the layer just before its own.
@@ -22,7 +22,7 @@ pub proof fn no_operation_could_be_earlier(sequence: Numbers, id: Id) {
       sequence.precedes(other, id) and sequence.layer_of(other) == layer - 1
     })
 
-  sequence.is_packed()
+  sequence.layers_are_packed()
 }
 
 // Every edit claims that an id that has been issued finds what it did before, but for a lane that's
@@ -131,11 +131,11 @@ fn layers_after_appending(ops: [Op<Int, Int>]) -> List<Int> {
     }
 
     id = sequence.append(op.value, op.lanes)
-    proof sequence.is_packed()
+    proof sequence.layers_are_packed()
     ids.push(id)
   }
 
-  proof sequence.is_packed()
+  proof sequence.layers_are_packed()
   prove every j in 0..ops.size {
     sequence.level(ids[j]) == 0 or any i in 0..j {
       share_a_lane(ops[i], ops[j]) and sequence.level(ids[i]) == sequence.level(ids[j]) - 1
@@ -239,37 +239,39 @@ pub fn runs_go_by_each_answer(
 }
 
 // A list that's accepted gives the same layers as making its replacements one at a time, in any
-// order, and none of those is refused. `turns` lists the rewrites' positions in that order.
+// order, and none of those is refused. `schedule` lists the rewrites' positions in that order.
 pub fn one_at_a_time_is_the_same(
   sequence: Numbers,
   rewrites: [Rewrite<Int, Int>],
-  turns: [Size],
+  schedule: [Size],
 ) -> Bool {
-  proved require sequence.can_rewrite(rewrites) and turns.all_distinct(position => position)
-  proved require every position: Size { turns.has(position) == (position < rewrites.size) }
+  proved require sequence.can_rewrite(rewrites) and schedule.all_distinct(position => position)
+  proved require every position: Size { schedule.has(position) == (position < rewrites.size) }
   claim succeeds and result
 
   // Only the proof uses the plan, which gives an order that both ways keep to.
   _plan = sequence.plan_for(rewrites)
   var together = copy sequence, apart = copy sequence
   _added_together = together.rewrite(copy rewrites)
-  proof together.rewrite_keeps_to_plan(sequence, _plan, rewrites, turns, _added_together)
+  proof together.rewrite_keeps_to_plan(sequence, _plan, rewrites, schedule, _added_together)
 
   var added = List.filled(rewrites.size, List<Id>())
   proof apart.start_keeps_to_plan(sequence, _plan, rewrites, added)
-  for done, position in turns {
-    invariant apart.keeps_to_plan(sequence, _plan, rewrites, turns[..done], added)
+  for done, position in schedule {
+    invariant apart.keeps_to_plan(sequence, _plan, rewrites, schedule[..done], added)
 
     spec (was, was_added) = (apart, added)
-    proof apart.is_still_a_block(sequence, _plan, rewrites, turns[..done], added, position)
+    proof apart.is_still_a_block(sequence, _plan, rewrites, schedule[..done], added, position)
     ids = apart.replace(rewrites[position].block, rewrites[position].ops)
     added[position] = ids
-    proof apart.replace_keeps_to_plan(was, sequence, _plan, rewrites, turns, done, was_added, added)
+    proof apart.replace_keeps_to_plan(
+      was, sequence, _plan, rewrites, schedule, done, was_added, added,
+    )
   }
 
   _ids = together.ids()
   proof together.plan_decides_lanes(
-    apart, sequence, _plan, rewrites, turns, _added_together, added, _ids,
+    apart, sequence, _plan, rewrites, schedule, _added_together, added, _ids,
   )
   same_lanes_make_equal_layers(together, apart)
 }

@@ -56,8 +56,8 @@ internal fn Rows.links_of(self, slot: Slot) -> read Map<Lane, Link> {
 }
 
 // Replaces the part `start..end` of a lane's row.
-fn Rows.splice(edit self, lane: Lane, start: Size, end: Size, take run: List<Slot>) {
-  spec spliced = (old self).row(lane)[..start] + old run + (old self).row(lane)[end..]
+fn Rows.splice(edit self, lane: Lane, start: Size, end: Size, take batch: List<Slot>) {
+  spec spliced = (old self).row(lane)[..start] + old batch + (old self).row(lane)[end..]
 
   proved require start <= end <= @row(lane).size and has_no_repeats(spliced)
   claim @row(lane) == spliced
@@ -65,28 +65,28 @@ fn Rows.splice(edit self, lane: Lane, start: Size, end: Size, take run: List<Slo
 
   edit row = @rows.get_or_insert(lane, Row {})
   before = row.slots.size
-  splice_row(edit row.slots, edit @links, lane, start, end, run)
+  splice_row(edit row.slots, edit @links, lane, start, end, batch)
   if row.peak.follow(before, row.slots.size) { row.slots.shrink_to_fit() }
   if row.slots.is_empty() { @rows.swap_remove(lane) }
 }
 
-// Puts a run of slots into a lane's row, ahead of the one that's at this position.
-internal fn Rows.insert(edit self, lane: Lane, at: Size, take run: List<Slot>) {
+// Puts a batch of slots into a lane's row, ahead of the one that's at this position.
+internal fn Rows.insert(edit self, lane: Lane, at: Size, take batch: List<Slot>) {
   proved require at <= @row(lane).size
-  proved require has_no_repeats(run) and every slot in run { not @uses(slot, lane) }
-  claim @row(lane) == (old self).row(lane)[..at] + old run + (old self).row(lane)[at..]
+  proved require has_no_repeats(batch) and every slot in batch { not @uses(slot, lane) }
+  claim @row(lane) == (old self).row(lane)[..at] + old batch + (old self).row(lane)[at..]
   claim @only_changed(old self, lane)
   claim every slot: Slot {
-    @uses(slot, lane) == ((old self).uses(slot, lane) or (old run).has(slot))
+    @uses(slot, lane) == ((old self).uses(slot, lane) or (old batch).has(slot))
   }
 
   claim every slot: Slot {
-    (old run).has(slot)
+    (old batch).has(slot)
       or (old self).row(lane).get(at) == slot
       or @previous(slot, lane) == (old self).previous(slot, lane)
   }
 
-  @splice(lane, at, at, run)
+  @splice(lane, at, at, batch)
 }
 
 // Takes the slots that are gone out of a lane's row. They all have to be in its part `start..end`.
@@ -124,25 +124,25 @@ fn splice_row<Lane: Key + Copy + Owned>(
   lane: Lane,
   start: Size,
   end: Size,
-  take run: List<Slot>,
+  take batch: List<Slot>,
 ) {
   proved require start <= end <= row.size and is_linked(row, links, lane)
-  proved require has_no_repeats(row[..start] + run + row[end..])
-  claim row == (old row)[..start] + old run + (old row)[end..] and is_linked(row, links, lane)
+  proved require has_no_repeats(row[..start] + batch + row[end..])
+  claim row == (old row)[..start] + old batch + (old row)[end..] and is_linked(row, links, lane)
   claim every other: Lane {
     every slot: Slot {
       other == lane or link_in(links, slot, other) == link_in(old links, slot, other)
     }
   }
 
-  run_end = start + run.size
+  batch_end = start + batch.size
   unlink(edit links, lane, row[start..end])
-  row.replace_range(start, end, run)
+  row.replace_range(start, end, batch)
   prove every at in 0..start - 1 { link_in(links, row[at], lane) == link_at(row, at) }
-  prove every at in run_end + 1..row.size { link_in(links, row[at], lane) == link_at(row, at) }
+  prove every at in batch_end + 1..row.size { link_in(links, row[at], lane) == link_at(row, at) }
 
-  // The slots on either side of the run have a new neighbor too.
-  relink(edit links, lane, row, max(start - 1, 0), min(run_end + 1, row.size))
+  // The slots on either side of the batch have a new neighbor too.
+  relink(edit links, lane, row, max(start - 1, 0), min(batch_end + 1, row.size))
 }
 
 fn unlink<Lane: Key + Copy + Owned>(edit links: List<Map<Lane, Link>>, lane: Lane, gone: [Slot]) {

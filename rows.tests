@@ -1,6 +1,6 @@
 import sim
 
-test "a splice relinks the run and its two neighbors" {
+test "a splice relinks the batch and its two neighbors" {
   var rows = Rows<Text>.new()
   rows.insert("a", 0, [0, 1, 2, 3])
   rows.insert("b", 0, [2, 1])

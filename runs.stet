@@ -84,7 +84,7 @@ fn Sequence.run_before(self, id: Id, lane: Lane, run_by_id: Map<Id, Size>) -> Si
     if @uses(id, lane) { (result == run) == @follows_run(id, lane, run_by_id, run) }
   }
 
-  proof @is_packed()
+  proof @layers_are_packed()
   previous = @ops.id_at(try @grid.previous(@slot_or_panic(id), lane))
   prove @uses(previous, lane) and @level(previous) < @level(id)
   prove every other: Id {

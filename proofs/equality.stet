@@ -27,7 +27,7 @@ proof fn Sequence.twins_are_distinct<T: Owned + Equal, Lane: Key + Copy + Owned>
   (ids, twins) = (@ops.ids(), other.ops.ids())
   @ops.size_counts(ids)
   other.ops.size_counts(twins)
-  @is_packed()
+  @layers_are_packed()
   prove every id in ids {
     @twin_of(id, other) is some(twin)
       and other.get(twin) == @get(id)

@@ -103,8 +103,8 @@ proof fn Grid.cut_holds_without(self, before: Grid<Lane>, lane: Lane, gone: Set<
   claim @is_cut_on(lane, cut)
 }
 
-spec fn is_queued(pending: Heap<Turn>, slot: Slot) -> Bool {
-  any turn in pending.items() { turn.slot == slot }
+spec fn is_queued(pending: Heap<Queued>, slot: Slot) -> Bool {
+  any entry in pending.items() { entry.slot == slot }
 }
 
 // Whether a slot is outside a set, and directly follows one of its members.
@@ -120,9 +120,9 @@ spec fn Grid.is_absent(self, slot: Slot) -> Bool {
   not @has(slot) and every lane: Lane { not @rows.uses(slot, lane) }
 }
 
-// Whether a run has just the arrivals that use a lane.
-spec fn is_run<Lane: Equal>(run: [Slot], arrivals: [Arrival<Lane>], lane: Lane) -> Bool {
-  has_no_repeats(run) and every slot: Slot { run.has(slot) == arrives_on(arrivals, slot, lane) }
+// Whether a batch has just the arrivals that use a lane.
+spec fn is_batch<Lane: Equal>(batch: [Slot], arrivals: [Arrival<Lane>], lane: Lane) -> Bool {
+  has_no_repeats(batch) and every slot: Slot { batch.has(slot) == arrives_on(arrivals, slot, lane) }
 }
 
 spec fn Grid.has_gained(self, before: Grid<Lane>, lane: Lane, arrivals: [Arrival<Lane>]) -> Bool {
@@ -146,9 +146,9 @@ spec fn Grid.only_displaced(
   }
 }
 
-spec fn is_in_arrival_order<Lane>(run: [Slot], arrivals: [Arrival<Lane>]) -> Bool {
-  every j in 0..run.size {
-    every i in 0..j { arrives_sooner(run[i], run[j], arrivals) }
+spec fn is_in_arrival_order<Lane>(batch: [Slot], arrivals: [Arrival<Lane>]) -> Bool {
+  every j in 0..batch.size {
+    every i in 0..j { arrives_sooner(batch[i], batch[j], arrivals) }
   }
 }
 
@@ -159,17 +159,17 @@ proof fn has_one_more<Lane: Equal>(lanes: [Lane], done: Int) {
   }
 }
 
-proof fn run_grows<Lane: Equal>(
+proof fn batch_grows<Lane: Equal>(
   before: [Slot],
-  run: [Slot],
+  batch: [Slot],
   arrivals: [Arrival<Lane>],
   done: Int,
   lane: Lane,
 ) {
   require 0 <= done < arrivals.size and are_distinct(arrivals)
-  require is_run(before, arrivals[..done], lane) and is_in_arrival_order(before, arrivals)
-  require run == before + if arrivals[done].lanes.has(lane) { [arrivals[done].slot] } else { [] }
-  claim is_run(run, arrivals[..done + 1], lane) and is_in_arrival_order(run, arrivals)
+  require is_batch(before, arrivals[..done], lane) and is_in_arrival_order(before, arrivals)
+  require batch == before + if arrivals[done].lanes.has(lane) { [arrivals[done].slot] } else { [] }
+  claim is_batch(batch, arrivals[..done + 1], lane) and is_in_arrival_order(batch, arrivals)
 }
 
 spec fn Grid.is_in_order(self, row: [Slot], cut: Cut, arrivals: [Arrival<Lane>]) -> Bool {
@@ -292,11 +292,11 @@ proof fn Grid.other_lanes_stay(
   }
 }
 
-proof fn Grid.run_fits_in(
+proof fn Grid.batch_fits_in(
   self,
   lane: Lane,
   at: Int,
-  run: [Slot],
+  batch: [Slot],
   cut: Cut,
   arrivals: [Arrival<Lane>],
 ) {
@@ -304,9 +304,9 @@ proof fn Grid.run_fits_in(
 
   require @is_rising(lane) and 0 <= at <= row.size
   require every i, slot in row { (i < at) == @is_ahead_of(slot, cut) }
-  require is_in_arrival_order(run, arrivals) and every slot in run { not @has(slot) }
+  require is_in_arrival_order(batch, arrivals) and every slot in batch { not @has(slot) }
 
-  claim @is_in_order(row[..at] + run + row[at..], cut, arrivals)
+  claim @is_in_order(row[..at] + batch + row[at..], cut, arrivals)
 }
 
 internal proof fn Grid.chains_rise(self, later: Slot, earlier: Slot) {

@@ -206,7 +206,7 @@ proof fn Sequence.lane_follows_list(self, ids: [Id], ops: [Op<T, Lane>], lane: L
     == ids.filter(id => @uses(id, lane)).map(id => some(id))
 
   @grid.rows_rise()
-  @is_packed()
+  @layers_are_packed()
   row = @grid.rows.row(lane)
   users = ids.filter(id => @uses(id, lane))
   prove every j in 0..ids.size {

@@ -27,7 +27,7 @@ spec fn Sequence.is_in_turn(
 }
 
 // Whether just the rewrites at these positions have been made, wherever their operations went.
-spec fn Sequence.has_swapped(
+spec fn Sequence.has_applied(
   self,
   before: Sequence<T, Lane>,
   rewrites: [Rewrite<T, Lane>],
@@ -62,7 +62,7 @@ internal spec fn Sequence.keeps_to_plan(
   done: [Size],
   added: [List<Id>],
 ) -> Bool {
-  @has_swapped(before, rewrites, done, added) and @is_in_turn(before, plan, added)
+  @has_applied(before, rewrites, done, added) and @is_in_turn(before, plan, added)
 }
 
 // Two operations have the same turn only if they're in the same block, or replace the same one.
@@ -74,7 +74,7 @@ proof fn Sequence.turns_are_exact(
   done: [Size],
   added: [List<Id>],
 ) {
-  require before.is_plan(plan, rewrites) and @has_swapped(before, rewrites, done, added)
+  require before.is_plan(plan, rewrites) and @has_applied(before, rewrites, done, added)
   claim every id: Id {
     if before.has(id) {
       not is_in_any(added, id) and before.turn_with(plan, added, id) == before.turn(plan, id)
@@ -186,7 +186,7 @@ proof fn Sequence.blocks_meet(
   require every id in first.block { not second.block.has(id) }
   claim @block_precedes(first.block, second.block) or @block_precedes(second.block, first.block)
 
-  @is_packed()
+  @layers_are_packed()
   prove any lane: Lane {
     @block_uses(first.block, lane) and @block_uses(second.block, lane)
   }
@@ -253,17 +253,17 @@ internal proof fn Sequence.replace_keeps_to_plan(
   before: Sequence<T, Lane>,
   plan: Plan,
   rewrites: [Rewrite<T, Lane>],
-  turns: [Size],
+  schedule: [Size],
   done: Size,
   was_added: [List<Id>],
   added: [List<Id>],
 ) {
-  spec position = turns[done]
+  spec position = schedule[done]
   spec block = rewrites[position].block
 
-  require done < turns.size and position < rewrites.size and not turns[..done].has(position)
+  require done < schedule.size and position < rewrites.size and not schedule[..done].has(position)
   require before.is_plan(plan, rewrites)
-    and was.keeps_to_plan(before, plan, rewrites, turns[..done], was_added)
+    and was.keeps_to_plan(before, plan, rewrites, schedule[..done], was_added)
   require added.size == was_added.size
     and every i, own in added { i == position or own == was_added[i] }
   require @keeps_order(was) and @keeps_ids(was) and @has_only_changed(was, block, added[position])
@@ -272,20 +272,20 @@ internal proof fn Sequence.replace_keeps_to_plan(
     every replaced in block { @stands_in_for(was, new, replaced) }
   }
 
-  claim @keeps_to_plan(before, plan, rewrites, turns[..done + 1], added)
+  claim @keeps_to_plan(before, plan, rewrites, schedule[..done + 1], added)
 
-  was.is_still_a_block(before, plan, rewrites, turns[..done], was_added, position)
-  @replace_swaps(
+  was.is_still_a_block(before, plan, rewrites, schedule[..done], was_added, position)
+  @replace_applies(
     was,
     before,
     rewrites,
-    turns[..done],
-    turns[..done + 1],
+    schedule[..done],
+    schedule[..done + 1],
     position,
     was_added,
     added,
   )
-  was.turns_are_exact(before, plan, rewrites, turns[..done], was_added)
+  was.turns_are_exact(before, plan, rewrites, schedule[..done], was_added)
 
   prove every lane: Lane {
     if before.block_uses(block, lane) { was.block_uses(block, lane) }
@@ -304,10 +304,10 @@ proof fn Sequence.order_is_the_same(self, was: Sequence<T, Lane>) {
     }
   }
 
-  was.is_packed()
+  was.layers_are_packed()
 }
 
-proof fn Sequence.replace_swaps(
+proof fn Sequence.replace_applies(
   self,
   was: Sequence<T, Lane>,
   before: Sequence<T, Lane>,
@@ -323,7 +323,7 @@ proof fn Sequence.replace_swaps(
     done.has(other) == (other == position or was_done.has(other))
   }
 
-  require was.has_swapped(before, rewrites, was_done, was_added)
+  require was.has_applied(before, rewrites, was_done, was_added)
     and every id in rewrites[position].block { before.has(id) }
   require added.size == was_added.size
     and every i, own in added { i == position or own == was_added[i] }
@@ -331,7 +331,7 @@ proof fn Sequence.replace_swaps(
     and @keeps_ids(was)
     and @has_only_changed(was, rewrites[position].block, added[position])
   require @has_added_all(was, added[position], rewrites[position].ops)
-  claim @has_swapped(before, rewrites, done, added)
+  claim @has_applied(before, rewrites, done, added)
 
   @order_is_the_same(was)
   prove every i, own in was_added {
@@ -380,7 +380,7 @@ proof fn Sequence.neighbors_carry_over(
     }
   }
 
-  was.is_packed()
+  was.layers_are_packed()
   prove every new in added {
     every lane: Lane {
       if @uses(new, lane) { was.block_uses(rewrite.block, lane) }
@@ -489,7 +489,7 @@ internal proof fn Sequence.plan_decides_lanes<T: Owned + Equal, Lane: Key + Copy
     if other.has(id) { ids.has(twin_of(other_added, added, id)) and twins.has(id) }
   }
 
-  @is_packed()
+  @layers_are_packed()
   prove every j in 0..ids.size {
     every i in 0..j {
       if other.precedes(twins[j], twins[i]) { @precedes(ids[i], ids[j]) }

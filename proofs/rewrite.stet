@@ -239,7 +239,7 @@ proof fn Sequence.refill_rewrites(
     }
   }
 
-  @is_packed()
+  @layers_are_packed()
   prove @keeps_order(before)
   prove every i, rewrite in rewrites { @has_added_all(before, ids[i], rewrite.ops) }
   prove every i, rewrite in rewrites {

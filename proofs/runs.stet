@@ -68,7 +68,7 @@ proof fn Sequence.step_enters_at_first(self, run: [Id], at: Int, outside: Id) {
   claim @level(outside) < @level(run[0])
 
   if at > 0 {
-    @is_packed()
+    @layers_are_packed()
     prove @continues(run[at], run)
     prove every earlier in 0..at {
       if @precedes(outside, run[earlier]) { @level(outside) < @level(run[0]) }

@@ -53,7 +53,8 @@ proof fn renamed_lanes<T: Owned, Lane: Key + Copy + Owned>(
   }
 }
 
-internal proof fn Sequence.is_packed(self) {
+// No layer uses a lane twice, and no operation could be in an earlier one.
+internal proof fn Sequence.layers_are_packed(self) {
   claim every a: Id {
     every b: Id {
       every lane: Lane {
@@ -126,7 +127,7 @@ proof fn Sequence.layer_is_used(self, layer: Int) {
 
   if layer + 1 < @grid.layers.depth() {
     @layer_is_used(layer + 1)
-    @is_packed()
+    @layers_are_packed()
   } else {
     prove every slot: Slot {
       if @grid.has(slot) { @level(@ops.id_at(slot)) == @grid.level(slot) }
@@ -276,7 +277,7 @@ proof fn Sequence.copies_are_exact(self, ids: [Id], ops: [Op<T, Lane>], other: S
     }
   } by {
     other.ops.size_counts(twins)
-    @is_packed()
+    @layers_are_packed()
     prove every j in 0..ids.size { other.level(twins[j]) == @level(ids[j]) } by {
       @copy_keeps_its_layer(ids, ops, other, twins, j)
     }
@@ -314,8 +315,8 @@ proof fn Sequence.copy_keeps_its_layer(
     @copy_keeps_its_layer(ids, ops, other, twins, i)
   }
 
-  @is_packed()
-  other.is_packed()
+  @layers_are_packed()
+  other.layers_are_packed()
 
   prove every i in 0..ids.size {
     if @precedes(ids[i], ids[j]) { i < j and other.precedes(twins[i], twins[j]) }

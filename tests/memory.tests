@@ -72,7 +72,7 @@ fn Removal.apply(self, edit sequence: Numbers, ids: [Id]) {
 }
 
 // Small operations keep in use the layers and the slots that each burst had.
-test "no run of bursts leaves much more room than the largest one needed" (bursts: Bursts) {
+test "no series of bursts leaves much more room than the largest one needed" (bursts: Bursts) {
   lanes = List.filled_by(150, lane => lane)
   var sequence = Numbers.new(), most_needed = 0
   for _ in 0..rounds { _ = sequence.append(0, [-1]) }

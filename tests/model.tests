@@ -1,7 +1,7 @@
 // Makes the same edits to a Sequence and to the plain version, and compares all that can be read.
 import lanepack { Id, Refusal, Rewrite, RewriteRefusal, Sequence }
 import random
-import ./plain { Item, Lane, Plain, Swap, lane_count, share_a_lane }
+import ./plain { Item, Lane, Plain, PlainRewrite, lane_count, share_a_lane }
 
 // A lane may come up more than once.
 type Lanes = one(Lane) | two(Lane, Lane) | three(Lane, Lane, Lane)
@@ -81,12 +81,12 @@ fn Pair.apply(edit self, step: Edit) {
       @replace(@picked_values(picks), @new_items(all_lanes.first_items(4)))
     }
     :rewrite(drawn) => {
-      var swaps = List<Swap>()
+      var rewrites = List<PlainRewrite>()
       for (picks, all_lanes) in drawn.first_items(3) {
-        @add_swap(edit swaps, @picked_values(picks), all_lanes.first_items(3))
+        @add_rewrite(edit rewrites, @picked_values(picks), all_lanes.first_items(3))
       }
 
-      _ = @rewrite(swaps)
+      _ = @rewrite(rewrites)
     }
     :rename_lane(old_name, new_name) => @rename_lane(old_name, new_name)
   }
@@ -122,35 +122,36 @@ fn Pair.replace(edit self, block: [Int], items: [Item]) {
 }
 
 // Returns whether the list was accepted. The plain version makes one replacement at a time.
-fn Pair.rewrite(edit self, swaps: [Swap]) -> Bool {
-  rewrites = swaps.map(swap => Rewrite { block: @ids_of(swap.block), ops: swap.new })
-  added = @real.rewrite(rewrites) catch refusal {
-    expect @is_true(refusal, swaps) and not @plain.can_rewrite(swaps)
+fn Pair.rewrite(edit self, rewrites: [PlainRewrite]) -> Bool {
+  by_ids = rewrites.map(rewrite => Rewrite { block: @ids_of(rewrite.block), ops: rewrite.new })
+  added = @real.rewrite(by_ids) catch refusal {
+    expect @is_true(refusal, rewrites) and not @plain.can_rewrite(rewrites)
     return false
   }
 
-  expect @plain.can_rewrite(swaps)
-  expect added.map(ids => @values(ids)) == swaps.map(swap => swap.new.map(item => item.value))
+  expect @plain.can_rewrite(rewrites)
+  expect added.map(ids => @values(ids))
+    == rewrites.map(rewrite => rewrite.new.map(item => item.value))
   @ids.append(added.flatten())
-  for swap in swaps { @plain.replace(swap.block, swap.new) }
+  for rewrite in rewrites { @plain.replace(rewrite.block, rewrite.new) }
   true
 }
 
-fn Pair.is_true(self, refusal: RewriteRefusal<Lane>, swaps: [Swap]) -> Bool {
+fn Pair.is_true(self, refusal: RewriteRefusal<Lane>, rewrites: [PlainRewrite]) -> Bool {
   match refusal {
-    :refused_alone(at, :empty_block) => swaps[at].block.is_empty()
-    :refused_alone(at, :no_lanes) => swaps[at].new.any(item => item.lanes.is_empty())
-    :refused_alone(at, :unknown_id(id)) => @ids_of(swaps[at].block).has(id) and not @real.has(id)
-    :refused_alone(at, :interrupted_by(id)) => @ids_of(@plain.intruders(swaps[at].block)).has(id)
+    :refused_alone(at, :empty_block) => rewrites[at].block.is_empty()
+    :refused_alone(at, :no_lanes) => rewrites[at].new.any(item => item.lanes.is_empty())
+    :refused_alone(at, :unknown_id(id)) => @ids_of(rewrites[at].block).has(id) and not @real.has(id)
+    :refused_alone(at, :interrupted_by(id)) => @ids_of(@plain.intruders(rewrites[at].block)).has(id)
     :foreign_lane(at, lane) => {
-      swaps[at].new.any(item => item.lanes.has(lane))
-        and not @plain.lanes_of(swaps[at].block).has(lane)
+      rewrites[at].new.any(item => item.lanes.has(lane))
+        and not @plain.lanes_of(rewrites[at].block).has(lane)
     }
     :shared_op(first, second, id) => {
-      first < second and [first, second].all(at => @ids_of(swaps[at].block).has(id))
+      first < second and [first, second].all(at => @ids_of(rewrites[at].block).has(id))
     }
     :tangled(positions) => {
-      blocks = positions.map(at => swaps[at].block)
+      blocks = positions.map(at => rewrites[at].block)
       positions.size >= 2
         and Set.of(positions).size == positions.size
         and every at, block in blocks { @plain.comes_before(blocks[(at + 1) % blocks.size], block) }
@@ -160,15 +161,15 @@ fn Pair.is_true(self, refusal: RewriteRefusal<Lane>, swaps: [Swap]) -> Bool {
 
 // The replacements are moved onto the block's own lanes, since few lists would be accepted
 // otherwise.
-fn Pair.add_swap(self, edit swaps: List<Swap>, block: [Int], all_lanes: [Lanes]) {
+fn Pair.add_rewrite(self, edit rewrites: List<PlainRewrite>, block: [Int], all_lanes: [Lanes]) {
   own = @plain.lanes_of(block)
   var new = @new_items(all_lanes)
   for edit item in new {
-    item.value += swaps.sum(swap => swap.new.size)
+    item.value += rewrites.sum(rewrite => rewrite.new.size)
     if not own.is_empty() { item.lanes = item.lanes.map(lane => own[lane % own.size]) }
   }
 
-  swaps.push(Swap { block, new })
+  rewrites.push(PlainRewrite { block, new })
 }
 
 fn Pair.ids_of(self, values: [Int]) -> List<Id> { values.map(value => @ids[value]) }
@@ -279,7 +280,7 @@ fn keeps_order(before: Sequence<Int, Lane>, step: Edit, after: Sequence<Int, Lan
   })
 }
 
-// The plain version is slow, and a fault shows in a short run as well as in a long one.
+// The plain version is slow, and a fault shows after a few edits as well as after many.
 type Start = List<Lanes> where it.size <= 16
 type Edits = List<Edit> where it.size <= 24
 
@@ -368,45 +369,45 @@ test "a list is only refused for a true reason" (
   removed: Pick,
   drawn: Few<(Few<Pick>, Few<Few<Lane>>)>,
 ) {
-  var pair = Pair { real: Sequence.new() }, swaps = List<Swap>()
+  var pair = Pair { real: Sequence.new() }, rewrites = List<PlainRewrite>()
   for lanes in start + [:one(0)] { pair.apply(:append(lanes)) }
   pair.apply(:remove(removed))
   for (picks, all_lanes) in drawn {
-    first = pair.ids.size + swaps.sum(swap => swap.new.size)
-    swaps.push(Swap {
+    first = pair.ids.size + rewrites.sum(rewrite => rewrite.new.size)
+    rewrites.push(PlainRewrite {
       block: picks.map(pick => Int(pick) % pair.ids.size),
       new: List.filled_by(all_lanes.size, at => Item { value: first + at, lanes: all_lanes[at] }),
     })
   }
 
-  _ = pair.rewrite(swaps)
+  _ = pair.rewrite(rewrites)
   pair.compare()
 }
 
 test "any of the runs can be rewritten together" (start: Start, rejected: List<Pick>, seed: u64) {
-  var pair = Pair { real: Sequence.new() }, swaps = List<Swap>(), rng = random.new(seed)
+  var pair = Pair { real: Sequence.new() }, rewrites = List<PlainRewrite>(), rng = random.new(seed)
   for lanes in start { pair.apply(:append(lanes)) }
   values = pair.picked_values(rejected)
   takes_all = rng.below(2) == 0
   for run in pair.real.runs((_, op) => not values.has(op.value)) {
     if takes_all or rng.below(2) == 0 {
-      pair.add_swap(edit swaps, pair.values(run), few_lanes(edit rng))
+      pair.add_rewrite(edit rewrites, pair.values(run), few_lanes(edit rng))
     }
   }
 
-  expect pair.rewrite(swaps)
+  expect pair.rewrite(rewrites)
   pair.compare()
 }
 
 // Blocks of up to three operations that don't overlap, so that only their order can be at fault.
-fn Pair.random_swaps(self, edit rng: random.Rng) -> List<Swap> {
-  var swaps = List<Swap>(), values = @plain.items.map(item => item.value)
+fn Pair.random_rewrites(self, edit rng: random.Rng) -> List<PlainRewrite> {
+  var rewrites = List<PlainRewrite>(), values = @plain.items.map(item => item.value)
   rng.shuffle(edit values)
   for block in values.chunks(1 + rng.below(3)).list().first_items(2 + rng.below(3)) {
-    @add_swap(edit swaps, block, few_lanes(edit rng))
+    @add_rewrite(edit rewrites, block, few_lanes(edit rng))
   }
 
-  swaps
+  rewrites
 }
 
 // Generated picks seldom make a tangle, or several scattered blocks that are accepted.
@@ -415,15 +416,17 @@ test "a list does what its replacements do one at a time, in any order" {
   for _ in 0..1000 {
     var pair = Pair { real: Sequence.new() }
     for _ in 0..4 + rng.below(8) { pair.apply(:append(random_lanes(edit rng))) }
-    var swaps = pair.random_swaps(edit rng), one_by_one = copy pair.real
-    if swaps.all(swap => pair.plain.intruders(swap.block).is_empty()) {
-      tangled += Int(pair.plain.is_tangled(swaps))
+    var rewrites = pair.random_rewrites(edit rng), one_by_one = copy pair.real
+    if rewrites.all(rewrite => pair.plain.intruders(rewrite.block).is_empty()) {
+      tangled += Int(pair.plain.is_tangled(rewrites))
     }
 
-    if pair.rewrite(swaps) {
+    if pair.rewrite(rewrites) {
       accepted += 1
-      rng.shuffle(edit swaps)
-      for swap in swaps { _ = one_by_one.replace(pair.ids_of(swap.block), swap.new) }
+      rng.shuffle(edit rewrites)
+      for rewrite in rewrites {
+        _ = one_by_one.replace(pair.ids_of(rewrite.block), rewrite.new)
+      }
     }
 
     expect pair.real == one_by_one
@@ -443,8 +446,8 @@ fn random_lanes(edit rng: random.Rng) -> Lanes {
   if rng.below(3) == 0 { :two(a, b) } else { :one(a) }
 }
 
-// Generated runs are short, and their picks lean toward the first few operations.
-test "it agrees with the plain version over a long run" {
+// Generated lists of edits are short, and their picks lean toward the first few operations.
+test "it agrees with the plain version over many edits" {
   var pair = Pair { real: Sequence.new() }, rng = random.new(each(u64(1), 2, 3))
   for _ in 0..300 {
     picks = List.filled_by(2, _ => u8(rng.below(256)))

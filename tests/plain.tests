@@ -100,7 +100,7 @@ pub fn Plain.runs(self, rejected: [Int]) -> List<List<Int>> {
 }
 
 // A block's values, and what replaces them.
-pub data Swap { block: List<Int>, new: List<Item> }
+pub data PlainRewrite { block: List<Int>, new: List<Item> }
 
 pub fn Plain.lanes_of(self, block: [Int]) -> List<Lane> {
   @items.filter(item => block.has(item.value)).flat_map(item => copy item.lanes)
@@ -111,12 +111,12 @@ pub fn Plain.comes_before(self, first: [Int], second: [Int]) -> Bool {
   @dependents(first).any(value => second.has(value))
 }
 
-pub fn Plain.is_tangled(self, swaps: [Swap]) -> Bool {
+pub fn Plain.is_tangled(self, rewrites: [PlainRewrite]) -> Bool {
   // Blocks that wait for no other are set aside, until none are left or all of them are waiting.
-  var left = List.filled_by(swaps.size, at => at)
+  var left = List.filled_by(rewrites.size, at => at)
   loop {
     waiting = left.filter(at => {
-      left.any(other => other != at and @comes_before(swaps[other].block, swaps[at].block))
+      left.any(other => other != at and @comes_before(rewrites[other].block, rewrites[at].block))
     })
 
     if waiting.size == left.size { return not left.is_empty() }
@@ -124,14 +124,14 @@ pub fn Plain.is_tangled(self, swaps: [Swap]) -> Bool {
   }
 }
 
-pub fn Plain.can_rewrite(self, swaps: [Swap]) -> Bool {
-  is_shared = @items.any(item => swaps.count(swap => swap.block.has(item.value)) > 1)
-  not is_shared and not @is_tangled(swaps) and swaps.all(swap => {
-    lanes = @lanes_of(swap.block)
-    not swap.block.is_empty()
-      and swap.block.all(value => @items.any(item => item.value == value))
-      and @intruders(swap.block).is_empty()
-      and swap.new.all(
+pub fn Plain.can_rewrite(self, rewrites: [PlainRewrite]) -> Bool {
+  is_shared = @items.any(item => rewrites.count(rewrite => rewrite.block.has(item.value)) > 1)
+  not is_shared and not @is_tangled(rewrites) and rewrites.all(rewrite => {
+    lanes = @lanes_of(rewrite.block)
+    not rewrite.block.is_empty()
+      and rewrite.block.all(value => @items.any(item => item.value == value))
+      and @intruders(rewrite.block).is_empty()
+      and rewrite.new.all(
         item => not item.lanes.is_empty() and item.lanes.all(lane => lanes.has(lane))
       )
   })
