@@ -2,22 +2,11 @@
 // checks the rules after the edits, and prints how long each stage took.
 import lanepack { Id, Op, Sequence }
 import random
+import ./stages { Wrong, check, timed }
 
 const count = 1_000_000
 
 type Numbers = Sequence<Int, Int>
-
-data Wrong { what: Text }
-
-fn check(holds: Bool, what: Str) {
-  if not holds { fail Wrong { what } }
-}
-
-fn timed<E>(stage: Str, work: fn() fails E) fails E {
-  start = Clock.monotonic()
-  work()
-  Console.print("{stage}: {(Clock.monotonic() - start).ms()} ms")
-}
 
 // Checks that each operation is in the layer just after its latest predecessor's.
 fn check_packed(sequence: Numbers) {

@@ -1,27 +1,15 @@
 // Finds runs and applies rewrites on long sequences, in shapes that would take hours if either call
 // did work for each block across its span, or for each slot that the sequence had ever used.
 import lanepack { Id, Op, Rewrite, Sequence }
+import ./stages { Wrong, check, timed, timed_under_limit }
 
 const count = 1_000_000
 
 type Numbers = Sequence<Int, Int>
 
-data Wrong { what: Text }
-
-fn check(holds: Bool, what: Str) {
-  if not holds { fail Wrong { what } }
-}
-
-fn timed<E>(stage: Str, work: fn() fails E) fails E {
-  start = Clock.monotonic()
-  work()
-  Console.print("{stage}: {(Clock.monotonic() - start).ms()} ms")
-}
-
 fn on(lanes: [Int]) -> Op<Int, Int> { Op { value: 0, lanes: copy lanes } }
 
 fn split_every_gate() {
-  start = Clock.monotonic()
   var sequence = Numbers.new()
   for i in 0..200_000 { _ = sequence.append(i, [i % 20, (i + 1) % 20]) }
   runs = sequence.runs((_, _) => true)
@@ -32,7 +20,6 @@ fn split_every_gate() {
   }))
 
   check(sequence.size() == 600_000 and sequence.depth() == 400_001, "each gate is split in three")
-  check(Clock.monotonic() - start < 10s, "splitting takes less than 10 seconds")
 }
 
 // Each block has an operation in the first layer, and one that's far along a chain.
@@ -121,7 +108,7 @@ fn wide() {
 }
 
 fn main() {
-  timed("split every gate", split_every_gate)
+  timed_under_limit("split every gate", split_every_gate)
   long_blocks()
   one_long_tangle()
   deep()

@@ -1,24 +1,11 @@
 // Renames lanes of long sequences, in shapes that would take hours if a rename did work for the
 // operations on other lanes, or for the names that a lane has had.
 import lanepack { Sequence }
+import ./stages { check, timed_under_limit }
 
 const count = 1_000_000
 
 type Numbers = Sequence<Int, Int>
-
-data Wrong { what: Text }
-
-fn check(holds: Bool, what: Str) {
-  if not holds { fail Wrong { what } }
-}
-
-fn timed<E>(stage: Str, work: fn() fails E) fails E | Wrong {
-  start = Clock.monotonic()
-  work()
-  elapsed = Clock.monotonic() - start
-  Console.print("{stage}: {elapsed.ms()} ms")
-  check(elapsed < 10s, "each stage takes less than 10 seconds")
-}
 
 fn rename_every_lane() {
   var sequence = Numbers.new()
@@ -33,9 +20,9 @@ fn deep() {
   var sequence = Numbers.new()
   first = sequence.append(-1, [-1, 0])
   ids = [first] + List.filled_by(count, i => sequence.append(i, [-1]))
-  timed("deep: rename the long lane", () => sequence.rename_lane(-1, -2))
+  timed_under_limit("deep: rename the long lane", () => sequence.rename_lane(-1, -2))
   check(sequence.lane(-2) == ids, "the lane keeps its order")
-  timed("deep: rename a short lane ahead of it a million times", () => {
+  timed_under_limit("deep: rename a short lane ahead of it a million times", () => {
     for name in 0..count { sequence.rename_lane(name, name + 1) }
   })
 
@@ -47,13 +34,16 @@ fn wide() {
   var sequence = Numbers.new()
   each_once = sequence.append(0, List.filled_by(count, lane => lane))
   repeated = sequence.append(0, List.filled(count, 0))
-  timed("wide: rename a lane that's named a million times", () => sequence.rename_lane(0, -1))
+  timed_under_limit(
+    "wide: rename a lane that's named a million times",
+    () => sequence.rename_lane(0, -1),
+  )
   check(sequence.lane(-1) == [each_once, repeated], "each operation is on the lane once")
   check(sequence.get(repeated)?.lanes == List.filled(count, -1), "every spot has the new name")
 
   // These share a layer and the table of lanes with the wide operation, but no lane.
   _ = sequence.append(0, [count])
-  timed("wide: rename a lane beside it a million times", () => {
+  timed_under_limit("wide: rename a lane beside it a million times", () => {
     for name in count..2 * count { sequence.rename_lane(name, name + 1) }
   })
 
@@ -61,7 +51,7 @@ fn wide() {
 }
 
 fn main() {
-  timed("rename every lane", rename_every_lane)
+  timed_under_limit("rename every lane", rename_every_lane)
   deep()
   wide()
 }
