@@ -1,8 +1,8 @@
-import ./helpers { id_of, packed, shown }
+import ./helpers { id_of, packed, values_by_layer }
 
 fn extracted(words: Str, word: Str) -> Text {
   sequence = packed(words)
-  shown(sequence.extract(id_of(sequence, word)))
+  values_by_layer(sequence.extract(id_of(sequence, word)))
 }
 
 expect extracted("a b", "a") == "a"
@@ -32,12 +32,12 @@ test "an id from the original doesn't find some other operation in what's extrac
   sequence = packed("a1 b1 b2")
   var extracted = sequence.extract(id_of(sequence, "b2"))
   expect extracted.remove(id_of(sequence, "a1")) is none
-  expect shown(extracted) == "b1 | b2"
+  expect values_by_layer(extracted) == "b1 | b2"
 }
 
 test "an id from what's extracted doesn't find some other operation in the original" {
   var sequence = packed("a1 b1 b2")
   extracted = sequence.extract(id_of(sequence, "b2"))
   expect sequence.remove_all(extracted.ids()) fails :unknown_id(_)
-  expect shown(sequence) == "a1 b1 | b2"
+  expect values_by_layer(sequence) == "a1 b1 | b2"
 }

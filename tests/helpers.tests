@@ -12,11 +12,6 @@ pub fn lanes(word: Str) -> List<Char> { word.char_list().filter(char => not char
 
 pub fn packed(words: Str) -> Words { Sequence.of(ops(words)) }
 
-// Writes the layers as in "ab c | bc".
-pub fn shown<Lane: Key + Copy + Owned + Ordered>(sequence: Sequence<Text, Lane>) -> Text {
-  sequence.layers().map(layer => layer.map(op => op.value).join(" ")).join(" | ")
-}
-
 pub fn id_of<Lane: Key + Copy + Owned>(sequence: Sequence<Text, Lane>, word: Str) -> Id {
   sequence.ids().first_where(id => sequence.get(id)?.value == word) else panic("no {word}")
 }
@@ -31,6 +26,28 @@ pub fn named(words: Str) -> List<Op<Text, Char>> {
   })
 }
 
+pub fn start(words: Str) -> Words { Sequence.of(named(words)) }
+
 pub fn values<Lane: Key + Copy + Owned>(sequence: Sequence<Text, Lane>, ids: [Id]) -> Text {
   ids.map(id => sequence.get(id)?.value else panic("an id finds nothing")).join(" ")
 }
+
+// Writes the values in the order that `layers` lists them, as in "p s | q".
+pub fn values_by_layer<Lane: Key + Copy + Owned + Ordered>(sequence: Sequence<Text, Lane>) -> Text {
+  values_in_listing(sequence.layers())
+}
+
+// Does the same for layers that have already been listed, in whatever order.
+pub fn values_in_listing<Lane: Owned>(listing: [List<Op<Text, Lane>>]) -> Text {
+  joined(listing.map(layer => layer.map(op => op.value)))
+}
+
+// Writes whole operations, as in "p(a) s(c) | q(a,b)". Each layer is sorted by its values, so that
+// a rename doesn't reorder it.
+pub fn sorted_ops_by_layer(sequence: Words) -> Text {
+  joined(sequence.layers().map(layer => layer.map(spelled).sorted()))
+}
+
+fn spelled(op: Op<Text, Char>) -> Text { "{op.value}({op.lanes.map(lane => "{lane}").join(",")})" }
+
+fn joined(layers: [List<Text>]) -> Text { layers.map(layer => layer.join(" ")).join(" | ") }

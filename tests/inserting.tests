@@ -1,9 +1,9 @@
-import ./helpers { id_of, lanes, ops, packed, shown }
+import ./helpers { id_of, lanes, ops, packed, values_by_layer }
 
 fn inserted(words: Str, layer: Size, word: Str) -> Text {
   var sequence = packed(words)
   _ = sequence.insert(layer, word, lanes(word))
-  shown(sequence)
+  values_by_layer(sequence)
 }
 
 // It pushes back only what has to follow it.
@@ -21,14 +21,14 @@ test "an operation goes just before or just after another" {
   ab = id_of(sequence, "ab")
   before = sequence.insert_before(ab, "ac", ['a', 'c'])
   after = sequence.insert_after(ab, "b2", ['b'])
-  expect shown(sequence) == "a1 | ac | ab | b2 | b1"
+  expect values_by_layer(sequence) == "a1 | ac | ab | b2 | b1"
   expect sequence.previous(ab, 'a') == before and sequence.next(ab, 'b') == after
 }
 
 test "several operations go in together, in order" {
   var sequence = packed("a1 c1 a2 c2")
   ids = sequence.insert_all(1, ops("ab bc"))
-  expect shown(sequence) == "a1 c1 | ab | a2 bc | c2"
+  expect values_by_layer(sequence) == "a1 c1 | ab | a2 bc | c2"
   expect ids == [id_of(sequence, "ab"), id_of(sequence, "bc")]
 }
 
@@ -36,5 +36,5 @@ test "one operation without lanes keeps all of them out" {
   var sequence = packed("a1")
   expect sequence.insert_all(0, ops("a2 3")) fails :no_lanes
   expect sequence.insert(0, "4", []) fails :no_lanes
-  expect shown(sequence) == "a1" and sequence.size() == 1
+  expect values_by_layer(sequence) == "a1" and sequence.size() == 1
 }

@@ -1,9 +1,9 @@
-import ./helpers { id_of, packed, shown }
+import ./helpers { id_of, packed, values_by_layer }
 
 test "an operation is found by layer and lane, or by its position on a lane" {
   sequence = packed("b1 a1 a2 ab")
   ab = id_of(sequence, "ab")
-  expect shown(sequence) == "a1 b1 | a2 | ab"
+  expect values_by_layer(sequence) == "a1 b1 | a2 | ab"
   expect sequence.at(2, 'b') == ab and sequence.at(1, 'b') is none
   expect sequence.nth('b', 1) == ab and sequence.nth('a', 2) == ab
   expect sequence.position(ab, 'b') == 1 and sequence.position(ab, 'c') is none

@@ -1,4 +1,5 @@
 import lanepack { Op, Sequence }
+import ./helpers { values_in_listing }
 
 type Track = drums | bass | keys
 type Song = Sequence<Text, Track>
@@ -12,12 +13,8 @@ fn songs() -> List<Song> {
   [Song.of([groove, walk, pad, lock, riff]), Song.of([pad, walk, riff, groove, lock])]
 }
 
-fn written(layers: [List<Op<Text, Track>>]) -> Text {
-  layers.map(layer => layer.map(op => op.value).join(" ")).join(" | ")
-}
-
 fn listed(song: Song, order: [Track]) -> Text {
-  written(song.layers_by(track => order.find(track) else order.size))
+  values_in_listing(song.layers_by(track => order.find(track) else order.size))
 }
 
 test "equal songs list alike, in the order that's given for their tracks" {
@@ -31,9 +28,9 @@ expect Song.new().layers_by(track => Int(track)).is_empty()
 
 test "a rank can be anything that has an order" {
   for song in songs() {
-    expect written(song.layers_by(track => Int(track))) == "groove walk pad | riff lock"
-    expect written(song.layers_by(track => track.name)) == "walk groove pad | riff lock"
-    expect written(song.layers_by(track => (track != :keys, -F64(Int(track)))))
+    expect values_in_listing(song.layers_by(track => Int(track))) == "groove walk pad | riff lock"
+    expect values_in_listing(song.layers_by(track => track.name)) == "walk groove pad | riff lock"
+    expect values_in_listing(song.layers_by(track => (track != :keys, -F64(Int(track)))))
       == "pad walk groove | lock riff"
   }
 }

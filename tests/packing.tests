@@ -1,10 +1,10 @@
 import lanepack { Op, Sequence }
-import ./helpers { Words, id_of, ops, packed, shown }
+import ./helpers { Words, id_of, ops, packed, values_by_layer }
 
-expect shown(packed("")) == ""
-expect shown(packed("c b a")) == "a b c"
-expect shown(packed("a1 a2 a3")) == "a1 | a2 | a3"
-expect shown(packed("a1 a2 ab c bc d")) == "a1 c d | a2 | ab | bc"
+expect values_by_layer(packed("")) == ""
+expect values_by_layer(packed("c b a")) == "a b c"
+expect values_by_layer(packed("a1 a2 a3")) == "a1 | a2 | a3"
+expect values_by_layer(packed("a1 a2 ab c bc d")) == "a1 c d | a2 | ab | bc"
 
 expect packed("a b ab c") == packed("c b a ab")
 expect packed("a ab") != packed("ab a")
@@ -22,14 +22,14 @@ test "an id finds its operation and its layer" {
 
 test "a lane that's named twice is occupied once" {
   sequence = packed("aab ba")
-  expect shown(sequence) == "aab | ba"
+  expect values_by_layer(sequence) == "aab | ba"
   expect sequence.get(id_of(sequence, "aab"))?.lanes == ['a', 'a', 'b']
 }
 
 test "an operation needs a lane" {
   var sequence = packed("a")
   expect sequence.append("nowhere", []) fails :no_lanes
-  expect shown(sequence) == "a" and sequence.size() == 1
+  expect values_by_layer(sequence) == "a" and sequence.size() == 1
   expect Words.of(ops("a 1")) fails :no_lanes
 }
 

@@ -1,10 +1,10 @@
 import lanepack { Id }
-import ./helpers { id_of, packed, shown }
+import ./helpers { id_of, packed, values_by_layer }
 
 fn without(words: Str, gone: Str) -> Text {
   var sequence = packed(words)
   sequence.remove_all(gone.words().map(word => id_of(sequence, word)))
-  shown(sequence)
+  values_by_layer(sequence)
 }
 
 expect without("a1 ab bc c1", "a1") == "ab | bc | c1"
@@ -25,7 +25,7 @@ test "a removed id finds nothing, even once its memory is reused" {
   expect sequence.insert_before(a1, "a4", ['a']) fails :unknown_id(named) and named == a1
   expect sequence.insert_after(a1, "a4", ['a']) fails :unknown_id(named) and named == a1
   expect sequence.remove_all([id_of(sequence, "a2"), a1]) fails :unknown_id(named) and named == a1
-  expect shown(sequence) == "a2 | a3"
+  expect values_by_layer(sequence) == "a2 | a3"
 }
 
 data Stop {}
@@ -33,7 +33,7 @@ data Stop {}
 test "retain removes nothing if its closure fails" {
   var sequence = packed("a1 a2")
   expect sequence.retain((_, op) => if op.value == "a2" { fail Stop {} } else { false }) fails Stop
-  expect shown(sequence) == "a1 | a2"
+  expect values_by_layer(sequence) == "a1 | a2"
 }
 
 test "retain asks about each operation once, layer by layer, and goes by each answer" {
@@ -47,5 +47,5 @@ test "retain asks about each operation once, layer by layer, and goes by each an
 
   expect asked.size == before.size() and before.ids().all(id => asked.has(id))
   expect asked.filter_map(id => before.layer_of(id)) == [0, 0, 1, 1, 2, 3]
-  expect shown(sequence) == "a2 b2 | a3 | a4"
+  expect values_by_layer(sequence) == "a2 b2 | a3 | a4"
 }

@@ -1,20 +1,11 @@
-import lanepack { Op, RenameRefusal, Rewrite, Sequence }
-import ./helpers { Words, id_of, named, values }
-
-fn start(words: Str) -> Words { Words.of(named(words)) }
-
-fn spelled(op: Op<Text, Char>) -> Text { "{op.value}({op.lanes.map(lane => "{lane}").join(",")})" }
-
-// Writes the layers as in "p(a) s(c) | q(a,b)", each in the order of its values.
-fn drawn(sequence: Words) -> Text {
-  sequence.layers().map(layer => layer.map(spelled).sorted().join(" ")).join(" | ")
-}
+import lanepack { RenameRefusal, Rewrite, Sequence }
+import ./helpers { id_of, named, sorted_ops_by_layer, start, values }
 
 test "a rename keeps the ids, the values and the layers" {
   var sequence = start("p(a) q(a,b) r(b) s(c)")
   ids = ["p", "q", "r", "s"].map(word => id_of(sequence, word))
   sequence.rename_lane('a', 'x')
-  expect drawn(sequence) == "p(x) s(c) | q(x,b) | r(b)"
+  expect sorted_ops_by_layer(sequence) == "p(x) s(c) | q(x,b) | r(b)"
   expect values(sequence, ids) == "p q r s"
   expect sequence.lanes().sorted() == ['b', 'c', 'x']
   expect sequence.lane('x') == ids[..2] and sequence.next(ids[0], 'x') == ids[1]
@@ -25,7 +16,7 @@ test "a rename keeps the ids, the values and the layers" {
 test "the new name is at each spot where the old one was" {
   var sequence = start("p(b,a,c) q(a,b,a)")
   sequence.rename_lane('a', 'x')
-  expect drawn(sequence) == "p(b,x,c) | q(x,b,x)" and sequence.lane_size('x') == 2
+  expect sorted_ops_by_layer(sequence) == "p(b,x,c) | q(x,b,x)" and sequence.lane_size('x') == 2
 }
 
 test "the new name carries the lane on, and the old one starts afresh" {
@@ -33,7 +24,7 @@ test "the new name carries the lane on, and the old one starts afresh" {
   sequence.rename_lane('a', 'x')
   _ = sequence.append("r", ['x'])
   _ = sequence.append("s", ['a'])
-  expect drawn(sequence) == "p(x) q(b) s(a) | r(x)"
+  expect sorted_ops_by_layer(sequence) == "p(x) q(b) s(a) | r(x)"
 }
 
 test "runs and rewrites go by the new name" {
@@ -48,7 +39,7 @@ test "runs and rewrites go by the new name" {
     'a',
   )
   _ = sequence.rewrite([Rewrite { block: [q], ops: named("u(b) v(x,b)") }])
-  expect drawn(sequence) == "p(x) u(b) | v(x,b) | r(x) s(b)"
+  expect sorted_ops_by_layer(sequence) == "p(x) u(b) | v(x,b) | r(x) s(b)"
 }
 
 test "an old name that nothing uses is refused" {
@@ -57,7 +48,7 @@ test "an old name that nothing uses is refused" {
   sequence.remove(id_of(sequence, "q"))
   (old_name, new_name) = each(('z', 'x'), ('b', 'x'), ('z', 'z'), ('z', 'a'))
   expect sequence.rename_lane(old_name, new_name) fails :unknown_lane(lane) and lane == old_name
-  expect drawn(sequence) == "p(a)" and values(sequence, [p]) == "p"
+  expect sorted_ops_by_layer(sequence) == "p(a)" and values(sequence, [p]) == "p"
 }
 
 test "renaming a lane to its own name changes nothing" {
@@ -65,7 +56,7 @@ test "renaming a lane to its own name changes nothing" {
   p = id_of(sequence, "p")
   sequence.remove(id_of(sequence, "q"))
   sequence.rename_lane('a', 'a')
-  expect drawn(sequence) == "p(a)" and values(sequence, [p]) == "p"
+  expect sorted_ops_by_layer(sequence) == "p(a)" and values(sequence, [p]) == "p"
 }
 
 // The two lanes meet in a layer, never meet, or have the same operations.
@@ -73,7 +64,7 @@ test "a new name that another lane has is refused" {
   before = start(each("p(a) q(b)", "p(a,c) q(c,b)", "p(a,b) q(b,a)"))
   var sequence = copy before
   expect sequence.rename_lane('a', 'b') fails :name_taken('b')
-  expect drawn(sequence) == drawn(before)
+  expect sorted_ops_by_layer(sequence) == sorted_ops_by_layer(before)
   expect ['a', 'b'].all(lane => sequence.lane(lane) == before.lane(lane))
 }
 
@@ -81,7 +72,7 @@ test "a name is free again once its last operation has gone" {
   var sequence = start("p(a) q(b)")
   sequence.remove(id_of(sequence, "q"))
   sequence.rename_lane('a', 'b')
-  expect drawn(sequence) == "p(b)"
+  expect sorted_ops_by_layer(sequence) == "p(b)"
 }
 
 test "two lanes swap names by way of a third" {
@@ -90,15 +81,16 @@ test "two lanes swap names by way of a third" {
     sequence.rename_lane(old_name, new_name)
   }
 
-  expect drawn(sequence) == "p(b) | q(b,a) | r(a)"
+  expect sorted_ops_by_layer(sequence) == "p(b) | q(b,a) | r(a)"
 }
 
 test "earlier copies and extracts keep the old name" {
   var sequence = start("p(a) q(b) r(a,b)")
   (saved, extracted) = (copy sequence, sequence.extract(id_of(sequence, "r")))
   sequence.rename_lane('a', 'x')
-  expect drawn(sequence) == "p(x) q(b) | r(x,b)"
-  expect drawn(saved) == "p(a) q(b) | r(a,b)" and drawn(extracted) == "p(a) q(b) | r(a,b)"
+  expect sorted_ops_by_layer(sequence) == "p(x) q(b) | r(x,b)"
+  expect sorted_ops_by_layer(saved) == "p(a) q(b) | r(a,b)"
+    and sorted_ops_by_layer(extracted) == "p(a) q(b) | r(a,b)"
   expect sequence != saved
   sequence.rename_lane('x', 'a')
   expect sequence == saved

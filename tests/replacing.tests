@@ -1,9 +1,9 @@
-import ./helpers { id_of, ops, packed, shown }
+import ./helpers { id_of, ops, packed, values_by_layer }
 
 fn replaced(words: Str, block: Str, new: Str) -> Text {
   var sequence = packed(words)
   _ = sequence.replace(block.words().map(word => id_of(sequence, word)), ops(new))
-  shown(sequence)
+  values_by_layer(sequence)
 }
 
 expect replaced("a1 ab b1", "ab", "ab1 ba ab2") == "a1 | ab1 | ba | ab2 | b1"
@@ -25,7 +25,7 @@ test "a block can't leave out what has to run in the middle of it" {
   block = [id_of(sequence, "ab"), id_of(sequence, "ad")]
   cd = id_of(sequence, "cd")
   expect sequence.replace(block, ops("a")) fails :interrupted_by(id) and id == cd
-  expect shown(sequence) == "ab | bc | cd | ad"
+  expect values_by_layer(sequence) == "ab | bc | cd | ad"
 }
 
 test "a replacement that's refused changes nothing" {
@@ -35,5 +35,5 @@ test "a replacement that's refused changes nothing" {
   expect sequence.replace([], ops("a4")) fails :empty_block
   expect sequence.replace([a1], ops("a4 5")) fails :no_lanes
   expect sequence.replace([a1, a2], ops("a4")) fails :unknown_id(_)
-  expect shown(sequence) == "a1 | a3"
+  expect values_by_layer(sequence) == "a1 | a3"
 }

@@ -1,7 +1,5 @@
 import lanepack { Id, Refusal, Rewrite }
-import ./helpers { Words, id_of, named, shown, values }
-
-fn start(words: Str) -> Words { Words.of(named(words)) }
+import ./helpers { Words, id_of, named, start, values, values_by_layer }
 
 // Reads rewrites such as "p q > x(a) y(a)", which replaces p and q with x and y.
 fn rewrites(sequence: Words, lines: [Str]) -> List<Rewrite<Text, Char>> {
@@ -15,7 +13,7 @@ fn rewrites(sequence: Words, lines: [Str]) -> List<Rewrite<Text, Char>> {
 fn rewritten(words: Str, lines: [Str]) -> Text {
   var sequence = start(words)
   _ = sequence.rewrite(rewrites(sequence, lines))
-  shown(sequence)
+  values_by_layer(sequence)
 }
 
 // Whether every id finds what it did, in the same layer.
@@ -42,7 +40,7 @@ test "neighboring blocks are each replaced where they were" {
   both = rewrites(before, ["r > r1(c) r2(b,c)", "q > q1(b) q2(a,b)"])
   var sequence = copy before, other = copy before
   added = sequence.rewrite(both)
-  expect shown(sequence) == "p q1 r1 | q2 | r2 | s"
+  expect values_by_layer(sequence) == "p q1 r1 | q2 | r2 | s"
   expect added.map(ids => values(sequence, ids)) == ["r1 r2", "q1 q2"]
   expect values(sequence, [id_of(before, "p"), id_of(before, "s")]) == "p s"
   expect not sequence.has(id_of(before, "q")) and not sequence.has(id_of(before, "r"))
@@ -57,7 +55,7 @@ test "a list may be empty, and so may a block's replacement" {
   expect sequence.rewrite([]).is_empty() and is_unchanged(sequence, before)
 
   added = sequence.rewrite(rewrites(sequence, ["q p q >", "s t > u(b,c)"]))
-  expect shown(sequence) == "r | u"
+  expect values_by_layer(sequence) == "r | u"
   expect added == [[], [id_of(sequence, "u")]]
 }
 
@@ -94,7 +92,9 @@ test "one bad rewrite refuses the whole list, and is named" {
   expect sequence.rewrite(lists[3]) fails :foreign_lane(1, 'b')
   expect sequence.rewrite(lists[4]) fails :refused_alone(1, :interrupted_by(id)) and id == q
   expect sequence.rewrite(lists[5]) fails :shared_op(0, 1, id) and id == s
-  expect shown(sequence) == "p s | q | r" and is_unchanged(sequence, before) and not sequence.has(g)
+  expect values_by_layer(sequence) == "p s | q | r"
+    and is_unchanged(sequence, before)
+    and not sequence.has(g)
 }
 
 // Each is judged on the sequence as it stood, though q would be gone by the second one's turn.
@@ -113,7 +113,7 @@ test "the runs that are found are fused in one call" {
     ops: [fused[at]],
   }))
 
-  expect shown(sequence) == "w | x | m z | y" and id_of(sequence, "m") == m
+  expect values_by_layer(sequence) == "w | x | m z | y" and id_of(sequence, "m") == m
 }
 
 fn message(words: Str, lines: [Str]) -> Text {

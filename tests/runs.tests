@@ -1,8 +1,8 @@
 import lanepack { Id }
-import ./helpers { Words, named, packed, values }
+import ./helpers { packed, start, values }
 
 fn runs_without(words: Str, rejected: Str) -> List<Text> {
-  sequence = Words.of(named(words))
+  sequence = start(words)
   sequence.runs((_, op) => not rejected.words().has(op.value)).map(run => values(sequence, run))
 }
 
@@ -24,7 +24,7 @@ test "a rejected operation ends a run, and so does one that brings in another la
 data Stop { at: Text }
 
 test "finding runs fails as its test does" {
-  sequence = Words.of(named("p(a,b) q(b,c) r(a) s(a,b)"))
+  sequence = start("p(a,b) q(b,c) r(a) s(a,b)")
   expect sequence.runs((_, op) => if op.value == "q" {
     fail Stop { at: op.value }
   } else {

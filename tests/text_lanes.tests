@@ -1,6 +1,6 @@
 // Corner cases that cross several calls, with Text for lanes as well as for values.
 import lanepack { Op, Rewrite, Sequence }
-import ./helpers { id_of, named, shown, values }
+import ./helpers { id_of, named, values, values_by_layer }
 
 type Texts = Sequence<Text, Text>
 
@@ -23,7 +23,7 @@ test "a bad block has the same message from replace and from rewrite" {
   expect sequence.replace(block, text_ops("x(a)")) fails refusal and "{refusal}" == message
   expect sequence.rewrite([Rewrite { block, ops: text_ops("x(a)") }]) fails refusal
     and "{refusal}" == "rewrite 0: {message}"
-  expect shown(sequence) == "p | q | r"
+  expect values_by_layer(sequence) == "p | q | r"
 }
 
 // Operations are equal only if they name their lanes alike.
@@ -35,16 +35,16 @@ test "an insertion beside an operation that shares no lane goes by that one's la
   var before = texts("p(a) q(a) r(b) s(b) t(b)"), after = copy before
   q = id_of(before, "q")
   _ = before.insert_before(q, "x", ["b"])
-  expect shown(before) == "p r | q x | s | t"
+  expect values_by_layer(before) == "p r | q x | s | t"
   _ = after.insert_after(q, "y", ["b"])
-  expect shown(after) == "p r | q s | y | t"
+  expect values_by_layer(after) == "p r | q s | y | t"
 }
 
 test "a layer is listed by the first lane that each operation names, even after a rename" {
   var sequence = texts("p(c,a) q(b)")
-  expect shown(sequence) == "q p"
+  expect values_by_layer(sequence) == "q p"
   sequence.rename_lane("b", "d")
-  expect shown(sequence) == "p q"
+  expect values_by_layer(sequence) == "p q"
 }
 
 test "a copy takes the original's ids, and is edited apart from it" {
@@ -52,8 +52,8 @@ test "a copy takes the original's ids, and is edited apart from it" {
   (q, r) = (id_of(original, "q"), id_of(original, "r"))
   var edited = copy original
   edited.remove(q)
-  expect shown(edited) == "p r" and values(edited, [r]) == "r" and edited.layer_of(r) == 0
-  expect shown(original) == "p | q | r" and values(original, [q]) == "q"
+  expect values_by_layer(edited) == "p r" and values(edited, [r]) == "r" and edited.layer_of(r) == 0
+  expect values_by_layer(original) == "p | q | r" and values(original, [q]) == "q"
   expect original.layer_of(q) == 1
 }
 
@@ -61,14 +61,14 @@ test "what replaces a block that names an id twice can be rewritten in turn" {
   var sequence = texts("p(a) q(a,b) r(b)")
   (p, q) = (id_of(sequence, "p"), id_of(sequence, "q"))
   [x, y] = sequence.replace([q, q], text_ops("x(a) y(b)")) else panic("two were added")
-  expect shown(sequence) == "p y | x r"
+  expect values_by_layer(sequence) == "p y | x r"
 
   added = sequence.rewrite([
     Rewrite { block: [x], ops: text_ops("u(a) v(a)") },
     Rewrite { block: [p], ops: [] },
   ])
 
-  expect shown(sequence) == "u y | v r"
+  expect values_by_layer(sequence) == "u y | v r"
   expect added.map(ids => values(sequence, ids)) == ["u v", ""]
   expect [p, q, x].all(id => sequence.get(id) is none) and values(sequence, [y]) == "y"
 }
@@ -77,5 +77,7 @@ test "inserting no operations changes nothing" {
   var sequence = texts("p(a) q(a,b)")
   ids = sequence.ids()
   expect sequence.insert_all(0, []).is_empty()
-  expect shown(sequence) == "p | q" and sequence.ids() == ids and values(sequence, ids) == "p q"
+  expect values_by_layer(sequence) == "p | q"
+    and sequence.ids() == ids
+    and values(sequence, ids) == "p q"
 }
