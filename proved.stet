@@ -1,6 +1,6 @@
 // The laws of the package, in terms of what its users can call. This file is only here for its
-// proofs, and users can't import it.
-part proofs/proved
+// proofs, and users can't import it. The few terms that only these laws use are at the end.
+part lane_kinds, proofs/listings, proofs/swaps
 
 import ./lanepack { Id, Op, Rewrite, Sequence, is_in_any, is_ranked, on_lane }
 
@@ -64,23 +64,6 @@ pub fn equality_agrees_with_layers_by(a: Numbers, b: Numbers, ranks: Map<Int, In
   (a == b) == (left == right)
 }
 
-fn ranked_layers(sequence: Numbers, ranks: Map<Int, Int>) -> Listing {
-  claim is_listing(sequence, result)
-    and every ops in result { is_ranked(ops, lane => rank_in(ranks, lane)) }
-
-  sequence.layers_by(lane => rank_in(ranks, lane))
-}
-
-fn rank_in(ranks: Map<Int, Int>, lane: Int) -> Int { ranks.get(lane) else 0 }
-
-spec fn tells_lanes_apart(rank: fn(Int) -> Int, sequence: Numbers) -> Bool {
-  every a: Int {
-    every b: Int {
-      if a != b and sequence.has_lane(a) and sequence.has_lane(b) { rank(a) != rank(b) }
-    }
-  }
-}
-
 // A list's operations can be put in any order that leaves each lane's order alone.
 pub fn reordering_is_harmless(ops: [Op<Int, Int>], reordered: [Op<Int, Int>]) -> Bool {
   proved require every lane: Int { on_lane(ops, lane) == on_lane(reordered, lane) }
@@ -113,82 +96,6 @@ pub fn swap_is_harmless(ops: [Op<Int, Int>], at: Size) -> ProofOnly<Bool> {
   proof packings_agree(ops, layers, swapped, swapped_layers, at)
   proof_only(every i in 0..ops.size { layers[i] == swapped_layers[partner(i, at)] })
 }
-
-// Appends operations to an empty sequence, and then reads the layer of each.
-fn layers_after_appending(ops: [Op<Int, Int>]) -> List<Int> {
-  claim fails == ops.any(op => op.lanes.is_empty())
-  claim if succeeds { is_packing(ops, result) }
-
-  var sequence = Numbers.new(), ids = List<Id>()
-  for done, op in ops {
-    invariant ids.size == done and every i in 0..done { not ops[i].lanes.is_empty() }
-    invariant every i, id in ids { sequence.get(id) is some(own) and own.lanes == ops[i].lanes }
-    invariant every id: Id { sequence.has(id) == ids.has(id) }
-    invariant every j in 0..done {
-      every i in 0..j {
-        if share_a_lane(ops[i], ops[j]) { sequence.level(ids[i]) < sequence.level(ids[j]) }
-      }
-    }
-
-    id = sequence.append(op.value, op.lanes)
-    proof sequence.layers_are_packed()
-    ids.push(id)
-  }
-
-  proof sequence.layers_are_packed()
-  prove every j in 0..ops.size {
-    sequence.level(ids[j]) == 0 or any i in 0..j {
-      share_a_lane(ops[i], ops[j]) and sequence.level(ids[i]) == sequence.level(ids[j]) - 1
-    }
-  }
-
-  ids.map(id => Int(sequence.layer_of(id) else panic("nothing was removed")))
-}
-
-spec fn share_a_lane(a: Op<Int, Int>, b: Op<Int, Int>) -> Bool {
-  any lane in a.lanes { b.lanes.has(lane) }
-}
-
-// Whether each operation has the earliest layer that those before it in the list allow.
-spec fn is_packing(ops: [Op<Int, Int>], layers: [Int]) -> Bool {
-  layers.size == ops.size and every j in 0..ops.size {
-    layers[j] >= 0
-      and (every i in 0..j {
-        if share_a_lane(ops[i], ops[j]) { layers[i] < layers[j] }
-      })
-      and (layers[j] == 0
-        or any i in 0..j { share_a_lane(ops[i], ops[j]) and layers[i] == layers[j] - 1 })
-  }
-}
-
-// Where an item goes when those at `at` and `at + 1` are swapped.
-spec fn partner(i: Int, at: Int) -> Int {
-  if i == at { at + 1 } else if i == at + 1 { at } else { i }
-}
-
-proof fn packings_agree(
-  ops: [Op<Int, Int>],
-  layers: [Int],
-  swapped: [Op<Int, Int>],
-  swapped_layers: [Int],
-  at: Int,
-) {
-  require 0 <= at < ops.size - 1 and not share_a_lane(ops[at], ops[at + 1])
-  require swapped.size == ops.size and every i in 0..ops.size { swapped[partner(i, at)] == ops[i] }
-  require is_packing(ops, layers) and is_packing(swapped, swapped_layers)
-  claim every i in 0..ops.size { layers[i] == swapped_layers[partner(i, at)] }
-
-  // By induction along each list, neither packing puts an operation later than the other does.
-  prove every j in 0..ops.size { layers[j] <= swapped_layers[partner(j, at)] }
-
-  // This is the same argument from the other side.
-  prove every j in 0..ops.size { swapped_layers[j] <= layers[partner(j, at)] }
-}
-
-// What `retain` or `runs` asks its closure about.
-pub data Question { id: Id, op: Op<Int, Int> }
-
-pub data Objection {}
 
 // `retain` is only proved for the closures that it's passed. With the right two sets, this one does
 // whatever any closure without effects could do.
@@ -293,49 +200,21 @@ pub fn runs_can_be_rewritten(
   sequence.rewrite(copy rewrites)
 }
 
-pub type Two = a | b
-pub type Three = a | b | c
-pub type Four = a | b | c | d
-pub type Five = a | b | c | d | e
-pub type Six = a | b | c | d | e | f
-pub type Seven = a | b | c | d | e | f | g
-pub type Eight = a | b | c | d | e | f | g | h
-pub type Register = Int where 0 <= it < 64
-
-// A generic function is proved afresh for each type that it's called with, and a proof that's found
-// for one may not be for another. These have every call's claims proved for each kind of lane that
-// README.md says is checked.
-pub fn check_two_cases(lane: Two) { call_everything(lane) }
-pub fn check_three_cases(lane: Three) { call_everything(lane) }
-pub fn check_four_cases(lane: Four) { call_everything(lane) }
-pub fn check_five_cases(lane: Five) { call_everything(lane) }
-pub fn check_six_cases(lane: Six) { call_everything(lane) }
-pub fn check_seven_cases(lane: Seven) { call_everything(lane) }
-pub fn check_eight_cases(lane: Eight) { call_everything(lane) }
-pub fn check_bool(lane: Bool) { _ = call_everything(lane).layers() }
-pub fn check_u8(lane: u8) { _ = call_everything(lane).layers() }
-pub fn check_u32(lane: u32) { _ = call_everything(lane).layers() }
-pub fn check_register(lane: Register) { _ = call_everything(lane).layers() }
-pub fn check_int(lane: Int) { _ = call_everything(lane).layers() }
-pub fn check_text(lane: Text) { _ = call_everything(lane).layers() }
-
-// Makes every call that any lane allows, directly or through another.
-fn call_everything<Lane: Key + Copy + Owned>(lane: Lane) -> ignorable Sequence<Text, Lane> {
-  ops: List<Op<Text, Lane>> = [Op { value: "p", lanes: [lane] }]
-  var song = Sequence.of(ops)
-  id = song.append("q", [lane])
-  _ = song.insert_before(id, "r", [lane])
-  _ = song.insert_after(id, "s", [lane])
-  _ = (song.size(), song.lanes(), song.lane(lane), song.at(0, lane), song.position(id, lane))
-  _ = (song.first(lane), song.last(lane), song.next(id, lane), song.previous(id, lane))
-  _ = (song.dependents(id), song.extract(id) == song)
-  _ = song.layers_by(other => other != lane)
-  song.rename_lane(lane, lane)
-  runs = song.runs((_, op) => op.value == "p")
-  _ = song.rewrite(runs.map(run => Rewrite { block: run, ops }))
-  _ = song.replace([id], ops)
-  song.retain((_, op) => op.value == "p")
-  song.remove_all([id])
-  song.remove(id)
-  song
+spec fn share_a_lane(a: Op<Int, Int>, b: Op<Int, Int>) -> Bool {
+  any lane in a.lanes { b.lanes.has(lane) }
 }
+
+fn rank_in(ranks: Map<Int, Int>, lane: Int) -> Int { ranks.get(lane) else 0 }
+
+spec fn tells_lanes_apart(rank: fn(Int) -> Int, sequence: Numbers) -> Bool {
+  every a: Int {
+    every b: Int {
+      if a != b and sequence.has_lane(a) and sequence.has_lane(b) { rank(a) != rank(b) }
+    }
+  }
+}
+
+// What `retain` or `runs` asks its closure about.
+pub data Question { id: Id, op: Op<Int, Int> }
+
+pub data Objection {}

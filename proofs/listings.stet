@@ -1,9 +1,17 @@
+// Two sequences are equal just when they list alike.
 part of proved
 
 type Listing = List<List<Op<Int, Int>>>
 
 spec fn is_listing(sequence: Numbers, layers: Listing) -> Bool {
   layers.size == sequence.depth() and every layer, ops in layers { sequence.is_layer(layer, ops) }
+}
+
+fn ranked_layers(sequence: Numbers, ranks: Map<Int, Int>) -> Listing {
+  claim is_listing(sequence, result)
+    and every ops in result { is_ranked(ops, lane => rank_in(ranks, lane)) }
+
+  sequence.layers_by(lane => rank_in(ranks, lane))
 }
 
 // Under an order that tells the lanes apart, each layer has only one listing.
