@@ -44,11 +44,13 @@ internal fn Slots.id_at(self, slot: Slot) -> Id {
 }
 
 internal fn Slots.ids_at(self, slots: [Slot]) -> List<Id> {
-  proved require every slot in slots { @is_used(slot) }
-  claim result.size == slots.size
-    and every i, id in result { id == @id_at(slots[i]) and @find(id) == slots[i] }
-  claim every id: Id {
-    result.has(id) == (@find(id) is some(slot) and slots.has(slot))
+  claim result.size == slots.size and every i, id in result { id == @id_at(slots[i]) }
+
+  // As a `proved require`, this condition would give the proof of `rewrite` a long search.
+  claim if every slot in slots { @is_used(slot) } {
+    (every i, id in result { @find(id) == slots[i] }) and every id: Id {
+      result.has(id) == (@find(id) is some(slot) and slots.has(slot))
+    }
   }
 
   slots.map(slot => @id_at(slot))

@@ -84,12 +84,12 @@ internal proof fn Sequence.layers_are_packed(self) {
   }
 }
 
-// Whether no operation comes after one with a higher key.
+// Whether each operation has a lane, and none comes after one with a higher key.
 spec fn is_sorted_by<T: Owned, Lane: Owned, Rank: Ordered>(
   ops: [Op<T, Lane>],
   key: fn(Op<T, Lane>) -> Rank,
 ) -> Bool {
-  every j in 0..ops.size {
+  (every op in ops { not op.lanes.is_empty() }) and every j in 0..ops.size {
     every i in 0..j { not (key(ops[j]) < key(ops[i])) }
   }
 }
