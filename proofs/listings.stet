@@ -33,9 +33,11 @@ proof fn listings_agree(
     prove every layer in 0..left.size { left[layer] == right[layer] } by {
       is_listed_too(a, left[layer], b, right[layer], layer)
       is_listed_too(b, right[layer], a, left[layer], layer)
+
+      // The first lanes are all in use, so the ranks tell them apart.
       prove every op in left[layer] { a.has_lane(op.lanes[0]) }
 
-      // So the ranks tell apart the first lanes on this side too.
+      // The same goes for this side.
       prove every op in right[layer] { a.has_lane(op.lanes[0]) }
       same_members_sorted(
         left[layer],
